@@ -1,0 +1,18 @@
+# Notes
+
+## Open questions
+- Should an update refuse a date before the tag's last one? It doesn't, because one mistyped year
+  would then block every later wash.
+- Should a count be shown when the identity is damaged but a record is intact? It isn't, because
+  nobody could tell whose count it is.
+
+## Rules that must always hold
+1. I'm shown the newest intact record, even after the sequence number has wrapped to zero.
+2. An update never touches the record that's trusted, or the item's identity.
+3. If a write is cut off at any byte, I read the old state or the new one, and never a mixture.
+4. If neither record is intact, I'm told so, and no count is shown or written.
+5. A finished update adds exactly one wash. The count never wraps, and two updates at once both count.
+6. Creating a tag never overwrites a file.
+
+## Other rules
+- FORMAT.md gives the layout, and the rules for reading and updating it.
