@@ -1,0 +1,66 @@
+// A tag's 32 bytes: creating them, and choosing the record to trust. FORMAT.md has the rules.
+must not panic
+
+import crc
+import ./record { Reading, Record, record_size }
+
+pub const image_size = 32
+
+// The letter L, and the format's version.
+const signature: u16 = 0x4c01
+
+pub type Image = [u8; image_size]
+
+pub table Slot | label: Str | start: Size {
+  a            | "A"        | 14
+  b            | "B"        | 23
+}
+
+pub table Problem  | message: Str {
+  wrong_size       | "not a linen tag image: it isn't 32 bytes long"
+  wrong_signature  | "not a version 1 linen tag image: it doesn't begin with 4C 01"
+  damaged_identity | "the item's identity is damaged"
+}
+
+pub data Trusted { slot: Slot, record: Record }
+
+pub fn create(item: u64, washes: u16, day: u16) -> Image {
+  var image = [record.unfinished_mark; image_size]
+  image.store_be16(0, signature)
+  image.store_be64(2, item)
+  image.store_be32(10, crc.crc32(0, image[..10]))
+
+  first = record.encode(Record { sequence: 0, washes, day })
+  image[Slot.a.start..Slot.a.start + record_size].copy_from(first)
+  image
+}
+
+// Accepts the bytes if their size, signature and identity are right, whatever the records hold.
+pub fn parse(bytes: [u8]) -> Image {
+  if bytes.size != image_size { fail Problem.wrong_size }
+  if bytes.load_be16(0) != signature { fail Problem.wrong_signature }
+  if bytes.load_be32(10) != crc.crc32(0, bytes[..10]) { fail Problem.damaged_identity }
+
+  var image = [u8(0); image_size]
+  image.copy_from(bytes)
+  image
+}
+
+pub fn item(image: Image) -> u64 { image.load_be64(2) }
+
+pub fn reading(image: Image, slot: Slot) -> Reading {
+  record.decode(image[slot.start..slot.start + record_size])
+}
+
+// Returns the newest intact record, or none if neither is intact.
+pub fn trusted(image: Image) -> Trusted? {
+  match (reading(image, :a), reading(image, :b)) {
+    (:intact(a), :intact(b)) if record.is_newer(b.sequence, a.sequence) => Trusted {
+      slot: :b,
+      record: b,
+    }
+    (:intact(a), _) => Trusted { slot: :a, record: a }
+    (_, :intact(b)) => Trusted { slot: :b, record: b }
+    else => none
+  }
+}
