@@ -16,10 +16,16 @@ pub table Slot | label: Str | start: Size {
   b            | "B"        | 23
 }
 
+pub fn Slot.other(self) -> Slot {
+  if self == :a { :b } else { :a }
+}
+
 pub table Problem  | message: Str {
   wrong_size       | "not a linen tag image: it isn't 32 bytes long"
   wrong_signature  | "not a version 1 linen tag image: it doesn't begin with 4C 01"
   damaged_identity | "the item's identity is damaged"
+  no_intact_record | "neither wash record is intact, so the wash count is unknown"
+  count_is_full    | "the wash count is already 65535, the most that a tag can hold"
 }
 
 pub data Trusted { slot: Slot, record: Record }
