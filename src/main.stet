@@ -14,11 +14,16 @@ import ./tag_file
 type Command =
   | create(file: cli.File, Create)  // make the image for a new tag
   | decode(file: cli.File)          // show the item and its newest intact record
+  | update(file: cli.File, Update)  // record one more wash
 
 data Create {
   item: Text,       // the item's identity, as 16 hex digits
   washes: u16 = 0,  // how many washes the item has had already
   date: Date?,      // the date to record, instead of today
+}
+
+data Update {
+  date: Date?,  // the date of the wash, instead of today
 }
 
 Command is cli.Cli
@@ -61,6 +66,7 @@ fn run(command: Command) {
       show(image)
       if tag.trusted(image) is none { fail Problem.no_intact_record }
     }
+    :update(file, options) => show(tag_file.add_wash(file.path(), day_to_record(options.date)))
   }
 }
 
@@ -76,6 +82,8 @@ fn main() -> u8 {
       BadArgument(argument) => report_error(2, argument.message)
       zone.UnknownZone(e) => report_error(2, "{e}")
       io.Error(e) => report_error(2, "{e}")
+      tag_file.Interrupted(e) =>
+        report_error(3, "{e.cause}; decode the tag to see whether the wash was recorded")
       OutputLost(lost) => report_error(4, "finished, but couldn't print the tag: {lost.cause}")
     }
   }

@@ -103,8 +103,102 @@ test "a file that isn't a tag's image is refused" with scenarios {
     ] {
       write_file("tag", bytes)
       expect run_command("decode tag") == refusal(1, message)
+      expect run_command("update tag") == refusal(1, message)
+      expect read_file_bytes("tag") == bytes
     }
 
-    expect run_command("decode new") == refusal(2, "\"new\": no such file or folder")
+    for command in ["update new", "decode new"] {
+      expect run_command(command) == refusal(2, "\"new\": no such file or folder")
+    }
+  })
+}
+
+test "update records a wash and shows it" with scenarios {
+  with_tool(() => {
+    write_file("tag", bytes_of(created_hex))
+    expect run_command("update tag --date 2027-01-08") == CommandResult { stdout: washed_text }
+    expect read_file_bytes("tag") == bytes_of(washed_hex)
+  })
+}
+
+test "update writes over a damaged record" with scenarios {
+  with_tool(() => {
+    write_file("tag", damaged_at([25]))
+    expect run_command("update tag --date 2027-01-08") == CommandResult { stdout: washed_text }
+    expect read_file_bytes("tag") == bytes_of(washed_hex)
+  })
+}
+
+test "a refused update changes nothing" with scenarios {
+  with_tool(() => {
+    expect run_command("update tag --date 1999-12-31")
+      == refusal(2, "a tag can only hold a date from 2000-01-01 to 2179-06-06")
+    expect read_file_bytes("tag") == bytes_of(washed_hex)
+
+    write_file("tag", damaged_at([16, 25]))
+    expect run_command("update tag") == refusal(1, no_record)
+    expect read_file_bytes("tag") == damaged_at([16, 25])
+
+    full = tag.create(1, 65_535, 0)
+    write_file("tag", full)
+    expect run_command("update tag")
+      == refusal(1, "the wash count is already 65535, the most that a tag can hold")
+    expect read_file_bytes("tag") == full[..]
+  })
+}
+
+test "commands at once act as if one ran after the other" with scenarios {
+  commands = ["update tag --date 2027-01-09", "update tag --date 2027-01-10"]
+  with_tool(() => check_concurrent(commands[0], commands[1]))
+}
+
+test "kills, power cuts and disk failures never lose a wash or invent one" with scenarios {
+  with_tool(() => {
+    // The tag starts with one wash. Each update that exits with 0 has to count, and any other may.
+    var finished = 0
+    simulate(() => {
+      for _ in 0..3 {
+        if run_command("update tag --date 2027-01-09").exit_code == 0 { finished += 1 }
+      }
+    })
+
+    scenarios.main_host().power_loss()
+    scenarios.main_host().start()
+    image = tag.parse(read_file_bytes("tag") else panic("the file is gone"))
+    current = tag.trusted(image) else panic("neither record is intact")
+    expect 1 + finished <= current.record.washes <= 4
+    expect current.record.day == if current.record.washes == 1 { 9869 } else { 9870 }
+  })
+}
+
+test "a disk that fails at any byte leaves the old state or the new one" with scenarios {
+  // One sync comes before the ten writes, and one after each.
+  good_syncs = each(0..=10)
+  with_tool(() => {
+    machine = scenarios.main_host()
+    machine.set_disk_fault(:error_after(good_syncs))
+    outcome = run_command("update tag --date 2027-01-09")
+    expect outcome.exit_code == if good_syncs == 0 { 2 } else { 3 }
+    expect outcome.stdout == ""
+    expect outcome.stderr.contains("whether the wash was recorded") == (good_syncs > 0)
+
+    machine.set_disk_fault(:ok)
+    state = if good_syncs < 10 {
+      "washes: 1\ndate: 2027-01-08"
+    } else {
+      "washes: 2\ndate: 2027-01-09"
+    }
+
+    expect run_command("decode tag").stdout.contains(state)
+  })
+}
+
+test "an update whose output is lost says that it finished" with scenarios {
+  with_tool(() => {
+    process = scenarios.start_command("update tag --date 2027-01-09")
+    process.close_output()
+    expect process.wait_for_exit(1m) == 4
+    expect process.stderr().starts_with("linentag: finished, but couldn't print the tag")
+    expect run_command("decode tag").stdout.contains("washes: 2\n")
   })
 }
