@@ -25,11 +25,15 @@ pub fn next_sequence(sequence: Sequence) -> Sequence {
 
 // Sequence numbers form a circle, and a number is newer if it's less than halfway round ahead.
 pub fn is_newer(sequence: Sequence, other: Sequence) -> Bool {
+  claim result == (other < sequence <= Int(other) + 127 or Int(sequence) + 128 <= other)
+
   ahead = (Int(sequence) - other).floor_mod(sequence_count)
   1 <= ahead <= sequence_count / 2
 }
 
 pub fn encode(record: Record) -> [u8; record_size] {
+  claim decode(result) == :intact(record)
+
   var bytes = [u8(0); record_size]
   bytes[0] = record.sequence
   bytes.store_be16(1, record.washes)
@@ -40,6 +44,14 @@ pub fn encode(record: Record) -> [u8; record_size] {
 
 pub fn decode(bytes: [u8]) -> Reading {
   require bytes.size == record_size
+
+  claim (result is :intact(_))
+    == (bytes[0] != 0xff and bytes.load_be32(5) == crc.crc32_of(0, bytes[..5]))
+  claim if result is :intact(held) {
+    held.sequence == bytes[0]
+      and held.washes == 256 * Int(bytes[1]) + bytes[2]
+      and held.day == 256 * Int(bytes[3]) + bytes[4]
+  }
 
   if bytes[0] == unfinished_mark { return :unfinished }
   if bytes.load_be32(5) != crc.crc32(0, bytes[..5]) { return :damaged }

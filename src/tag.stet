@@ -30,10 +30,13 @@ pub table Problem  | message: Str {
 
 pub data Trusted { slot: Slot, record: Record }
 
-pub fn create(item: u64, washes: u16, day: u16) -> Image {
+pub fn create(identity: u64, washes: u16, day: u16) -> Image {
+  claim has_good_header(result) and item(result) == identity
+  claim trusted(result) == Trusted { slot: :a, record: Record { sequence: 0, washes, day } }
+
   var image = [record.unfinished_mark; image_size]
   image.store_be16(0, signature)
-  image.store_be64(2, item)
+  image.store_be64(2, identity)
   image.store_be32(10, crc.crc32(0, image[..10]))
 
   first = record.encode(Record { sequence: 0, washes, day })
@@ -43,6 +46,9 @@ pub fn create(item: u64, washes: u16, day: u16) -> Image {
 
 // Accepts the bytes if their size, signature and identity are right, whatever the records hold.
 pub fn parse(bytes: [u8]) -> Image {
+  claim succeeds == has_good_header(bytes)
+  claim if succeeds { result[..] == bytes }
+
   if bytes.size != image_size { fail Problem.wrong_size }
   if bytes.load_be16(0) != signature { fail Problem.wrong_signature }
   if bytes.load_be32(10) != crc.crc32(0, bytes[..10]) { fail Problem.damaged_identity }
@@ -50,6 +56,13 @@ pub fn parse(bytes: [u8]) -> Image {
   var image = [u8(0); image_size]
   image.copy_from(bytes)
   image
+}
+
+spec fn has_good_header(bytes: [u8]) -> Bool {
+  bytes.size == 32
+    and bytes[0] == 0x4c
+    and bytes[1] == 0x01
+    and bytes.load_be32(10) == crc.crc32_of(0, bytes[..10])
 }
 
 pub fn item(image: Image) -> u64 { image.load_be64(2) }
@@ -60,6 +73,17 @@ pub fn reading(image: Image, slot: Slot) -> Reading {
 
 // Returns the newest intact record, or none if neither is intact.
 pub fn trusted(image: Image) -> Trusted? {
+  claim (result is none)
+    == (reading(image, :a) is not :intact(_) and reading(image, :b) is not :intact(_))
+
+  // The answer is a record that's on the tag, and no intact record is newer.
+  claim if result is some(chosen) { reading(image, chosen.slot) == :intact(chosen.record) }
+  claim every slot: Slot {
+    if result is some(chosen) and reading(image, slot) is :intact(rival) {
+      not record.is_newer(rival.sequence, chosen.record.sequence)
+    }
+  }
+
   match (reading(image, :a), reading(image, :b)) {
     (:intact(a), :intact(b)) if record.is_newer(b.sequence, a.sequence) => Trusted {
       slot: :b,
