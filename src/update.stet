@@ -2,7 +2,7 @@
 must not panic
 
 import ./record { Record, record_size }
-import ./tag { Image, Problem, image_size }
+import ./tag { Image, Problem, Slot, image_size }
 
 // The sequence byte is written twice.
 const write_count = record_size + 1
@@ -13,23 +13,108 @@ pub type Plan = [Write; write_count]
 
 // Returns the writes that add one wash. Each has to be finished before the next is started.
 pub fn plan(image: Image, day: u16) -> Plan {
+  claim succeeds == (tag.trusted(image) is some(before) and before.record.washes < 65_535)
+
+  // Neither the identity nor the trusted record is touched.
+  claim if succeeds and tag.trusted(image) is some(before) {
+    every write in result {
+      if before.slot == :a { 23 <= write.at } else { 14 <= write.at < 23 }
+    }
+  }
+
+  // Until the last byte is written, the tag reads as it did before.
+  claim if succeeds {
+    every cut in 0..write_count {
+      tag.trusted(apply(image, result[..cut])) == tag.trusted(image)
+    }
+  }
+
+  // After that it has one more wash, on the given day.
+  claim if succeeds and tag.trusted(image) is some(before) {
+    tag.trusted(apply(image, result)) is some(after)
+      and after.record.washes == before.record.washes + 1
+      and after.record.day == day
+      and after.record.sequence == (before.record.sequence + 1) % 255
+  }
+
   current = tag.trusted(image) else fail Problem.no_intact_record
   washes = current.record.washes.checked_add(1) else fail Problem.count_is_full
   sequence = record.next_sequence(current.record.sequence)
   bytes = record.encode(Record { sequence, washes, day })
-  start = current.slot.other().start
+  spare = current.slot.other()
+  start = spare.start
 
   // The mark goes on first and is replaced last. Without it, a mixture of two records would be
   // trusted whenever its checksum happened to match.
   var writes = [Write { at: start, byte: record.unfinished_mark }; write_count]
   for i in 1..record_size { writes[i] = Write { at: start + i, byte: bytes[i] } }
   writes[record_size] = Write { at: start, byte: sequence }
+
+  prove is_plan_for(writes, spare, bytes)
+  prove every cut in 1..write_count { tag.trusted(apply(image, writes[..cut])) == current } by {
+    cut_short(image, writes, spare, bytes, cut)
+  }
+
+  prove apply(image, writes[..0]) == image
+  proof completed(image, writes, spare, bytes)
   writes
 }
 
 // Returns what the tag holds after these writes.
 pub fn apply(image: Image, writes: [Write]) -> Image {
+  claim holds_writes(result, image, writes, writes.size)
+
   var written = image
-  for write in writes { written[write.at] = write.byte }
+  for done, write in writes {
+    invariant holds_writes(written, image, writes, done)
+
+    written[write.at] = write.byte
+  }
+
   written
+}
+
+// After the first `done` writes, each byte is the last that was written there, or else is
+// unchanged.
+spec fn holds_writes(written: Image, image: Image, writes: [Write], done: Int) -> Bool {
+  0 <= done <= writes.size
+    and (every at in 0..image_size {
+      written[at] == image[at] or any i in 0..done { writes[i].at == at }
+    })
+    and (every i in 0..done {
+      written[writes[i].at] == writes[i].byte
+        or any later in i + 1..done { writes[later].at == writes[i].at }
+    })
+}
+
+// The writes put these bytes in the slot, in the order that FORMAT.md gives.
+spec fn is_plan_for(writes: Plan, slot: Slot, bytes: [u8; record_size]) -> Bool {
+  writes[0] == Write { at: slot.start, byte: 0xff }
+    and (every i in 1..9 {
+      writes[i].at == slot.start + i and writes[i].byte == bytes[i]
+    })
+    and writes[9] == Write { at: slot.start, byte: bytes[0] }
+}
+
+proof fn cut_short(image: Image, writes: Plan, slot: Slot, bytes: [u8; record_size], cut: Int) {
+  require is_plan_for(writes, slot, bytes), 1 <= cut < write_count
+  claim tag.reading(apply(image, writes[..cut]), slot) == :unfinished
+  claim tag.reading(apply(image, writes[..cut]), slot.other()) == tag.reading(image, slot.other())
+
+  written = apply(image, writes[..cut])
+  kept = slot.other().start
+  prove written[slot.start] == 0xff
+  prove written[kept..kept + record_size] == image[kept..kept + record_size]
+}
+
+proof fn completed(image: Image, writes: Plan, slot: Slot, bytes: [u8; record_size]) {
+  require is_plan_for(writes, slot, bytes)
+  claim tag.reading(apply(image, writes), slot) == record.decode(bytes)
+  claim tag.reading(apply(image, writes), slot.other()) == tag.reading(image, slot.other())
+
+  written = apply(image, writes)
+  kept = slot.other().start
+  prove every i in 0..record_size { written[writes[i + 1].at] == writes[i + 1].byte }
+  prove written[slot.start..slot.start + record_size] == bytes[..]
+  prove written[kept..kept + record_size] == image[kept..kept + record_size]
 }
