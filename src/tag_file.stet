@@ -13,6 +13,14 @@ pub fn read(path: Path) -> Image { read_image(io.open(path)) }
 
 // Adds one wash in place, as on a real tag, and returns the new image.
 pub fn add_wash(path: Path, day: u16) -> Image {
+  // Only planned bytes are written, and the plan is for the image that was read under the lock.
+  claim before read_image(_) { io.File.lock returned _ }
+  claim before update.plan(planned, _) { last read_image returned found and found == planned }
+  claim before io.File.write_at(_, at, bytes) {
+    last update.plan returned planned
+      and any step in planned { at == step.at and bytes.size == 1 and bytes[0] == step.byte }
+  }
+
   file = io.open_to_write(path, create: false)
   file.lock()
   image = read_image(file)
