@@ -16,3 +16,6 @@
 
 ## Other rules
 - FORMAT.md gives the layout, and the rules for reading and updating it.
+- An update waits for any other update of the same file. Decoding doesn't wait.
+- Two updates with the same date are two washes.
+- The identity may be typed in either case, and is printed in capitals.
