@@ -68,6 +68,8 @@ spec fn has_good_header(bytes: [u8]) -> Bool {
 pub fn item(image: Image) -> u64 { image.load_be64(2) }
 
 pub fn reading(image: Image, slot: Slot) -> Reading {
+  claim result == if slot == :a { record.decode(image[14..23]) } else { record.decode(image[23..]) }
+
   record.decode(image[slot.start..slot.start + record_size])
 }
 

@@ -43,6 +43,10 @@ fn write_byte(file: io.File, write: update.Write) {
 }
 
 fn read_image(file: io.File) -> Image {
+  claim if succeeds {
+    any io.File.read_all(_, _) returned contents { result[..] == contents }
+  }
+
   bytes = file.read_all(max_bytes: image_size) catch io.Error { reason: :too_large, .. } {
     fail Problem.wrong_size
   }
