@@ -58,7 +58,7 @@ pub fn parse(bytes: [u8]) -> Image {
   image
 }
 
-spec fn has_good_header(bytes: [u8]) -> Bool {
+pub spec fn has_good_header(bytes: [u8]) -> Bool {
   bytes.size == 32
     and bytes[0] == 0x4c
     and bytes[1] == 0x01

@@ -13,13 +13,69 @@ pub fn read(path: Path) -> Image { read_image(io.open(path)) }
 
 // Adds one wash in place, as on a real tag, and returns the new image.
 pub fn add_wash(path: Path, day: u16) -> Image {
-  // Only planned bytes are written, and the plan is for the image that was read under the lock.
-  claim before read_image(_) { io.File.lock returned _ }
-  claim before update.plan(planned, _) { last read_image returned found and found == planned }
-  claim before io.File.write_at(_, at, bytes) {
-    last update.plan returned planned
-      and any step in planned { at == step.at and bytes.size == 1 and bytes[0] == step.byte }
+  // One file is opened, and it's read once, under a lock that's never given back early.
+  claim never uses files except [
+    io.open_to_write,
+    io.File.lock,
+    read_image,
+    io.File.write_at,
+    io.File.sync,
+  ]
+
+  claim io.open_to_write.calls.size <= 1 and io.File.lock.calls.size <= 1
+  claim before io.open_to_write(opened, creates) { opened == path and not creates }
+  claim before io.File.lock(_, _, is_shared) { not is_shared }
+  claim before read_image(_) { io.File.lock returned _ and read_image never called }
+
+  // There's one plan, for the image that was read and the day that was given.
+  claim before update.plan(planned, planned_day) {
+    last read_image returned found
+      and found == planned
+      and planned_day == day
+      and update.plan never called
   }
+
+  // The nth write is the plan's nth, so a run that stops has written the start of the plan.
+  claim before io.File.write_at(_, at, bytes) {
+    done = io.File.write_at.calls.size
+    last update.plan returned planned
+      and done < planned.size
+      and at == planned[done].at
+      and bytes == [planned[done].byte]
+  }
+
+  // No write can overtake another on its way to the disk, or follow one that failed.
+  claim before io.File.write_at(_, _, _) { is_synced() }
+
+  // On success the whole plan is on the disk, and the result is what the file now holds.
+  claim if succeeds {
+    last read_image returned found
+      and last update.plan returned planned
+      and io.File.write_at.calls.size == planned.size
+      and is_synced()
+      and result == update.apply(found, planned)
+  }
+
+  // Whatever the plan says, no write lands on the identity or the trusted record.
+  claim before io.File.write_at(_, at, _) {
+    last read_image returned found
+      and tag.trusted(found) is some(current)
+      and if current.slot == :a { 23 <= at < 32 } else { 14 <= at < 23 }
+  }
+
+  claim if succeeds {
+    last read_image returned found and update.adds_one_wash(found, result, day)
+  }
+
+  // It only gives up for a reason, and says so exactly when the file may have changed.
+  claim fails
+    == (io.open_to_write failed _
+      or io.File.lock failed _
+      or read_image failed _
+      or update.plan failed _
+      or io.File.write_at failed _
+      or io.File.sync failed _)
+  claim if fails { (fails Interrupted(_)) == (io.File.write_at called) }
 
   file = io.open_to_write(path, create: false)
   file.lock()
@@ -36,6 +92,14 @@ pub fn add_wash(path: Path, day: u16) -> Image {
   update.apply(image, writes)
 }
 
+// The file has been synced since its last write, and no write or sync has failed.
+spec fn is_synced() -> Bool {
+  io.File.sync returned _
+    and io.File.sync never failed
+    and io.File.write_at never failed
+    and after io.File.write_at(_, _, _) returned _ { io.File.sync returned _ }
+}
+
 // Syncing each byte keeps the disk from reordering them.
 fn write_byte(file: io.File, write: update.Write) {
   file.write_at(write.at, [write.byte])
@@ -43,6 +107,13 @@ fn write_byte(file: io.File, write: update.Write) {
 }
 
 fn read_image(file: io.File) -> Image {
+  claim never uses files except [io.File.read_all]
+  claim before io.File.read_all(source, max_bytes) {
+    source.name == file.name and max_bytes >= 32 and io.File.read_all never called
+  }
+
+  claim io.File.read_all called
+  claim succeeds == any io.File.read_all(_, _) returned contents { tag.has_good_header(contents) }
   claim if succeeds {
     any io.File.read_all(_, _) returned contents { result[..] == contents }
   }

@@ -30,12 +30,7 @@ pub fn plan(image: Image, day: u16) -> Plan {
   }
 
   // After that it has one more wash, on the given day.
-  claim if succeeds and tag.trusted(image) is some(before) {
-    tag.trusted(apply(image, result)) is some(after)
-      and after.record.washes == before.record.washes + 1
-      and after.record.day == day
-      and after.record.sequence == (before.record.sequence + 1) % 255
-  }
+  claim if succeeds { adds_one_wash(image, apply(image, result), day) }
 
   current = tag.trusted(image) else fail Problem.no_intact_record
   washes = current.record.washes.checked_add(1) else fail Problem.count_is_full
@@ -57,6 +52,16 @@ pub fn plan(image: Image, day: u16) -> Plan {
 
   proof completed(image, writes, spare, bytes)
   writes
+}
+
+// The new image is the same item's, and reads as one more wash than the earlier one, on this day.
+pub spec fn adds_one_wash(earlier: Image, later: Image, day: u16) -> Bool {
+  later[..14] == earlier[..14]
+    and tag.trusted(earlier) is some(before)
+    and tag.trusted(later) is some(after)
+    and after.record.washes == before.record.washes + 1
+    and after.record.day == day
+    and after.record.sequence == (before.record.sequence + 1) % 255
 }
 
 // Returns what the tag holds after these writes.
