@@ -4,6 +4,8 @@ import ./tag { Image, Slot }
 
 // Has a count and a date only if a record is intact.
 pub fn describe(image: Image) -> Text {
+  claim is_report_of(result, image)
+
   current = tag.trusted(image)
   var text = "item: {tag.item(image).hex(16).upper_ascii()}\n"
   if current is some(trusted) {
@@ -22,4 +24,27 @@ pub fn describe(image: Image) -> Text {
   }
 
   text
+}
+
+// The text is the whole printed form of this image, so there's no room for another count or date.
+pub spec fn is_report_of(text: [u8], image: Image) -> Bool {
+  item = "item: {image.load_be64(2).hex(16).upper_ascii()}\n"
+  records = "record A: {state_of(image, :a)}\nrecord B: {state_of(image, :b)}\n"
+  match tag.trusted(image) {
+    some(current) => text
+      == item
+        + "washes: {current.record.washes}\n"
+        + "date: {days.to_date(current.record.day)}\n"
+        + records
+    none => text == item + records
+  }
+}
+
+spec fn state_of(image: Image, slot: Slot) -> Str {
+  match tag.reading(image, slot) {
+    :intact(held) if tag.trusted(image)?.slot == slot => "trusted, sequence {held.sequence}"
+    :intact(held) => "spare, sequence {held.sequence}"
+    :unfinished => "blank or unfinished"
+    :damaged => "damaged"
+  }
 }
