@@ -74,7 +74,42 @@ fn report_error(exit_code: u8, message: Str) -> u8 {
   io.report(exit_code, "linentag: {system.unquoted_line(message)}")
 }
 
+// The one thing that was printed is this image's report.
+spec fn has_shown(image: Image) -> Bool {
+  io.printed() is some(text) and report.is_report_of(text, image)
+}
+
 fn main() -> u8 {
+  claim cli.read<Command>.calls.size == 1
+
+  // Decode reads the file that was named, once, and changes none.
+  claim after cli.read<Command> returned :decode(file) {
+    tag_file.read(file.path()) called
+      and tag_file.read.calls.size == 1
+      and tag_file.create never called
+      and tag_file.add_wash never called
+  }
+
+  // It shows what it read, and its exit code says whether that has a count.
+  claim if last tag_file.read returned image {
+    if io.write_stdout failed _ {
+      result == 4
+    } else {
+      has_shown(image) and result == if tag.trusted(image) is none { 1 } else { 0 }
+    }
+  }
+
+  claim after tag_file.read returned image {
+    if tag.trusted(image) is none and result != 4 {
+      report_error(1, Problem.no_intact_record.message) called
+    }
+  }
+
+  // A file that can't be read as a tag gets no count.
+  claim if tag_file.read failed _ {
+    io.printed() == [] and result == if tag_file.read failed Problem(_) { 1 } else { 2 }
+  }
+
   command = cli.read<Command>("linentag") catch e { return cli.report(e) }
   run(command) catch failure {
     return match failure {

@@ -9,7 +9,21 @@ pub data Interrupted { cause: io.Error }
 // Fails if the name is taken, so that no tag's history is overwritten.
 pub fn create(path: Path, image: Image) { io.save_new(path, image) }
 
-pub fn read(path: Path) -> Image { read_image(io.open(path)) }
+pub fn read(path: Path) -> Image {
+  claim never uses files except [files.read]
+  claim every contents: List<u8> {
+    if succeeds and io.holds(path.display(), contents) { result[..] == contents }
+  }
+
+  // No tag is refused if its file can be read.
+  claim every contents: List<u8> {
+    if fails and io.holds(path.display(), contents) and tag.has_good_header(contents) {
+      io.open failed _ or io.File.read_all failed _
+    }
+  }
+
+  read_image(io.open(path))
+}
 
 // Adds one wash in place, as on a real tag, and returns the new image.
 pub fn add_wash(path: Path, day: u16) -> Image {
