@@ -46,6 +46,15 @@ fn parse_item(text: Str) -> u64 {
 }
 
 fn day_to_record(given: Date?) -> u16 {
+  claim if succeeds and given is some(asked) { days.to_date(result) == asked }
+  claim if given is some(asked) { succeeds == (days.from_date(asked) is not none) }
+  claim if succeeds and given is none {
+    last system.time_zone returned setting
+      and last Clock.now returned now
+      and zone.local(setting) returns here
+      and days.to_date(result) == here.to_local(now).date
+  }
+
   date = given else zone.local(system.time_zone()).to_local(Clock.now()).date
   days.from_date(date) else fail BadArgument.date
 }
@@ -55,6 +64,24 @@ fn show(image: Image) {
 }
 
 fn run(command: Command) {
+  // Decode reads the file that was named, once, and changes none.
+  claim if command is :decode(file) {
+    tag_file.read(file.path()) called
+      and tag_file.read.calls.size == 1
+      and tag_file.create never called
+      and tag_file.add_wash never called
+  }
+
+  // Update adds one wash to the file that was named, unless it has no day to record.
+  claim if command is :update(_, _) { tag_file.add_wash called or day_to_record failed _ }
+  claim before tag_file.add_wash(path, day) {
+    command is :update(file, options)
+      and path == file.path()
+      and last day_to_record(options.date) returned chosen
+      and day == chosen
+      and tag_file.add_wash never called
+  }
+
   match command {
     :create(file, options) => {
       image = tag.create(parse_item(options.item), options.washes, day_to_record(options.date))
@@ -74,29 +101,40 @@ fn report_error(exit_code: u8, message: Str) -> u8 {
   io.report(exit_code, "linentag: {system.unquoted_line(message)}")
 }
 
-// The one thing that was printed is this image's report.
-spec fn has_shown(image: Image) -> Bool {
-  io.printed() is some(text) and report.is_report_of(text, image)
+// The image's report is all that was printed, and the exit code is the usual one. Or else the
+// output was lost, and the code says so.
+spec fn shows(image: Image, exit_code: u8, usual_code: u8) -> Bool {
+  if io.write_stdout failed _ {
+    exit_code == 4
+  } else {
+    exit_code == usual_code and io.printed() is some(text) and report.is_report_of(text, image)
+  }
+}
+
+// README.md's exit code for a command that ended without an image to show.
+spec fn refusal_code() -> u8? {
+  if tag_file.add_wash failed tag_file.Interrupted(_) {
+    3
+  } else if tag_file.read failed Problem(_) or tag_file.add_wash failed Problem(_) {
+    1
+  } else if tag_file.read failed _ or tag_file.add_wash failed _ or day_to_record failed _ {
+    2
+  } else {
+    none
+  }
 }
 
 fn main() -> u8 {
-  claim cli.read<Command>.calls.size == 1
-
-  // Decode reads the file that was named, once, and changes none.
-  claim after cli.read<Command> returned :decode(file) {
-    tag_file.read(file.path()) called
-      and tag_file.read.calls.size == 1
-      and tag_file.create never called
-      and tag_file.add_wash never called
+  // The command that was typed is run, once.
+  claim before run(chosen) {
+    last cli.read<Command> returned typed and identical(typed, chosen) and run never called
   }
 
-  // It shows what it read, and its exit code says whether that has a count.
+  claim run called or cli.read<Command> failed _
+
+  // Decode shows what it read, and its exit code says whether that has a count.
   claim if last tag_file.read returned image {
-    if io.write_stdout failed _ {
-      result == 4
-    } else {
-      has_shown(image) and result == if tag.trusted(image) is none { 1 } else { 0 }
-    }
+    shows(image, result, if tag.trusted(image) is none { 1 } else { 0 })
   }
 
   claim after tag_file.read returned image {
@@ -105,10 +143,11 @@ fn main() -> u8 {
     }
   }
 
-  // A file that can't be read as a tag gets no count.
-  claim if tag_file.read failed _ {
-    io.printed() == [] and result == if tag_file.read failed Problem(_) { 1 } else { 2 }
-  }
+  // An update that finished shows the new image.
+  claim if last tag_file.add_wash returned image { shows(image, result, 0) }
+
+  // Nothing is printed for a command that's refused or interrupted.
+  claim if refusal_code() is some(code) { result == code and io.printed() == [] }
 
   command = cli.read<Command>("linentag") catch e { return cli.report(e) }
   run(command) catch failure {
