@@ -10,6 +10,9 @@ import ./report
 import ./tag { Image, Problem }
 import ./tag_file
 
+// A file can only be changed in these two ways, so their claims cover the whole program.
+claim never uses files except [files.read, tag_file.create, tag_file.add_wash]
+
 // Creates, decodes and updates files that hold a linen tag's 32 bytes.
 type Command =
   | create(file: cli.File, Create)  // make the image for a new tag
@@ -64,12 +67,22 @@ fn show(image: Image) {
 }
 
 fn run(command: Command) {
-  // Decode reads the file that was named, once, and changes none.
+  // Create saves a new tag with the values that were given, unless one of them is refused.
+  claim if command is :create(_, _) {
+    tag_file.create called or parse_item failed _ or day_to_record failed _
+  }
+
+  claim before tag_file.create(path, image) {
+    command is :create(file, options)
+      and path == file.path()
+      and last day_to_record(options.date) returned day
+      and parse_item(options.item) returns identity
+      and image == tag.create(identity, options.washes, day)
+  }
+
+  // Decode reads the file that was named, once.
   claim if command is :decode(file) {
-    tag_file.read(file.path()) called
-      and tag_file.read.calls.size == 1
-      and tag_file.create never called
-      and tag_file.add_wash never called
+    tag_file.read(file.path()) called and tag_file.read.calls.size == 1
   }
 
   // Update adds one wash to the file that was named, unless it has no day to record.
@@ -117,7 +130,11 @@ spec fn refusal_code() -> u8? {
     3
   } else if tag_file.read failed Problem(_) or tag_file.add_wash failed Problem(_) {
     1
-  } else if tag_file.read failed _ or tag_file.add_wash failed _ or day_to_record failed _ {
+  } else if tag_file.read failed _
+      or tag_file.add_wash failed _
+      or tag_file.create failed _
+      or parse_item failed _
+      or day_to_record failed _ {
     2
   } else {
     none
@@ -143,7 +160,8 @@ fn main() -> u8 {
     }
   }
 
-  // An update that finished shows the new image.
+  // A create or an update that finished shows the new image.
+  claim if last tag_file.create(_, image) returned _ { shows(image, result, 0) }
   claim if last tag_file.add_wash returned image { shows(image, result, 0) }
 
   // Nothing is printed for a command that's refused or interrupted.

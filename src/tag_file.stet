@@ -7,7 +7,13 @@ import ./update
 pub data Interrupted { cause: io.Error }
 
 // Fails if the name is taken, so that no tag's history is overwritten.
-pub fn create(path: Path, image: Image) { io.save_new(path, image) }
+pub fn create(path: Path, image: Image) {
+  claim never uses files except [io.save_new]
+  claim before io.save_new(name, contents, _) { name == path and contents == image[..] }
+  claim succeeds == (io.save_new returned _)
+
+  io.save_new(path, image)
+}
 
 pub fn read(path: Path) -> Image {
   claim never uses files except [files.read]
