@@ -15,8 +15,14 @@ const washed_text = "item: E004015012345678\nwashes: 1\ndate: 2027-01-08\n"
 const no_record = "neither wash record is intact, so the wash count is unknown"
 
 // The machine starts with FORMAT.md's example, in the file `tag`.
-fn with_tool(scene: fn()) {
-  scenarios.run(main, autostart: false, files: [("tag", bytes_of(washed_hex))], scene)
+fn with_tool(settings: [Str] = [], scene: fn()) {
+  scenarios.run(
+    main,
+    autostart: false,
+    settings: settings,
+    files: [("tag", bytes_of(washed_hex))],
+    scene,
+  )
 }
 
 fn refusal(exit_code: Int, message: Str) -> CommandResult {
@@ -118,6 +124,49 @@ test "update records a wash and shows it" with scenarios {
     write_file("tag", bytes_of(created_hex))
     expect run_command("update tag --date 2027-01-08") == CommandResult { stdout: washed_text }
     expect read_file_bytes("tag") == bytes_of(washed_hex)
+  })
+}
+
+test "without --date, the date is today's in local time" with scenarios {
+  // The machine's clock starts just after 09:00 UTC on 2027-03-01.
+  (time_zone, later, today) = each(
+    ("UTC", 0h, "2027-03-01"),
+    ("BBB+12", 0h, "2027-02-28"),
+    ("AAA-14", 55m, "2027-03-01"),  // Just before midnight.
+    ("AAA-14", 1h, "2027-03-02"),
+    ("CET-1CEST,M3.5.0,M10.5.0/3", 24h * 30 + 13h, "2027-04-01"),  // In winter it'd be 23:00.
+  )
+
+  with_tool(["TZ={time_zone}"], () => {
+    scenarios.move_clock(later)
+    for command in ["update tag", "decode tag"] {
+      expect run_command(command) == CommandResult {
+        stdout: "item: E004015012345678\nwashes: 2\ndate: {today}\n"
+          + "record A: trusted, sequence 2\nrecord B: spare, sequence 1\n",
+      }
+    }
+
+    expect run_command("create new --item E004015012345678")
+      == CommandResult { stdout: created_text.replace("2027-01-06", today) }
+  })
+}
+
+test "an update records nothing if it can't tell today's date, until it's given one"
+    with scenarios {
+  (time_zone, later, message) = each(
+    ("No/Where", 0h, "TZ is No/Where"),
+    ("UTC", 24h * -365 * 30, "a tag can only hold a date from"),  // The clock has been reset.
+  )
+
+  with_tool(["TZ={time_zone}"], () => {
+    scenarios.move_clock(later)
+    write_file("tag", bytes_of(created_hex))
+    outcome = run_command("update tag")
+    expect outcome.exit_code == 2 and outcome.stdout == ""
+    expect outcome.stderr.starts_with("linentag: {message}")
+    expect read_file_bytes("tag") == bytes_of(created_hex)
+
+    expect run_command("update tag --date 2027-01-08") == CommandResult { stdout: washed_text }
   })
 }
 

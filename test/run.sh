@@ -29,8 +29,10 @@ expect_text out 'washes: 40'
 for zone in AAA-14 BBB+12; do
   export TZ=$zone
   before=$(date +%F)
-  expect_exit 0 create "$zone.tag" --item 0000000000000001
-  grep -qx "date: $before" out || expect_text out "date: $(date +%F)"
+  for command in "create $zone.tag --item 0000000000000001" "update sheet.tag" "decode sheet.tag"; do
+    expect_exit 0 $command
+    grep -qx "date: $before" out || expect_text out "date: $(date +%F)"
+  done
 done
 
 # A huge file is refused without being read.
