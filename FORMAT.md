@@ -45,6 +45,10 @@ over the *other* record, in this order, and finish each byte before starting the
 The tag reads as before until the last of these ten bytes is written. This doesn't depend on the
 checksum, which a half-written record could match by chance. The checksum is there for other damage.
 
+A file can read as holding bytes that never reached the disk. So before step 1, the command rewrites
+byte 0 of the other record with the value that it has, syncs the file, and checks that the image
+reads the same.
+
 ## Example
 Item `E004015012345678` was created on 2027-01-06 with no washes, and washed on 2027-01-08.
 

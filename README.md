@@ -28,7 +28,7 @@ If one record is `damaged`, the other is shown, and it may be a wash behind. If 
 |-:|-|
 | 0 | Done |
 | 1 | The image is malformed, neither record is intact, or the count can't go higher |
-| 2 | A bad argument, or a file that can't be created or read |
+| 2 | A bad argument or time zone, or a file that can't be created, read or written. No wash was recorded |
 | 3 | An update was interrupted. Decode the tag before you try again, since the wash may have counted |
 | 4 | The work was done, but the output couldn't be printed |
 

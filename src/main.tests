@@ -36,6 +36,11 @@ fn damaged_at(offsets: [Int]) -> List<u8> {
   bytes
 }
 
+// Returns a report's count and date, on one line.
+fn state_in(output: Str) -> Text {
+  output.lines().filter(line => line.starts_with("washes") or line.starts_with("date")).join(", ")
+}
+
 test "create writes the image and shows it" with scenarios {
   with_tool(() => {
     expect run_command(create_new) == CommandResult { stdout: created_text }
@@ -201,6 +206,38 @@ test "commands at once act as if one ran after the other" with scenarios {
   with_tool(() => check_concurrent(commands[0], commands[1]))
 }
 
+test "a decode during an update shows the old state or the new one" with scenarios {
+  with_tool(() => {
+    // The spare record is shown as unfinished meanwhile, so only the count and date are compared.
+    simulate(only: [], () => {
+      updater = scenarios.start_command("update tag --date 2027-01-09")
+      for _ in 0..3 {
+        outcome = run_command("decode tag")
+        expect outcome.exit_code == 0
+        expect state_in(outcome.stdout) is "washes: 1, date: 2027-01-08"
+          | "washes: 2, date: 2027-01-09"
+      }
+
+      expect updater.wait_for_exit(1h) == 0
+    })
+  })
+}
+
+test "three updates at once are each shown their own count" with scenarios {
+  with_tool(() => {
+    states = simulate(only: [], () => {
+      updaters = [9, 10, 11].map(
+        day => scenarios.start_command("update tag --date 2027-01-{day.zero_pad(2)}")
+      )
+      for updater in updaters { expect updater.wait_for_exit(1h) == 0 }
+      updaters.map(updater => state_in(updater.stdout())).sorted()
+    })
+
+    expect states.map(state => state.cut(',').0) == ["washes: 2", "washes: 3", "washes: 4"]
+    expect state_in(run_command("decode tag").stdout) == states[2]
+  })
+}
+
 test "kills, power cuts and disk failures never lose a wash or invent one" with scenarios {
   with_tool(() => {
     // The tag starts with one wash. Each update that exits with 0 has to count, and any other may.
@@ -221,7 +258,7 @@ test "kills, power cuts and disk failures never lose a wash or invent one" with 
 }
 
 test "a disk that fails at any byte leaves the old state or the new one" with scenarios {
-  // One sync comes before the ten writes, and one after each.
+  // One sync comes before the plan's ten writes, and one after each.
   good_syncs = each(0..=10)
   with_tool(() => {
     machine = scenarios.main_host()
@@ -239,6 +276,52 @@ test "a disk that fails at any byte leaves the old state or the new one" with sc
     }
 
     expect run_command("decode tag").stdout.contains(state)
+  })
+}
+
+test "a failed sync and then a second fault never cost the tag its count" with scenarios {
+  // After the last sync fails, the new record is trusted although it isn't on the disk, and the
+  // next update writes over the only one that is.
+  good_syncs = each(1, 5, 10)
+  with_tool(() => {
+    machine = scenarios.main_host()
+    machine.set_disk_fault(:error_after(good_syncs))
+    expect run_command("update tag --date 2027-01-09").exit_code == 3
+    machine.set_disk_fault(:ok)
+
+    retry = simulate(() => run_command("update tag --date 2027-01-10"))
+    machine.power_loss()
+    machine.start()
+
+    state = state_in(run_command("decode tag").stdout)
+    var possible: List<Text> = ["washes: 1, date: 2027-01-08", "washes: 2, date: 2027-01-10"]
+    if good_syncs == 10 {
+      // All of the interrupted wash was written, so it may have counted too.
+      possible += ["washes: 2, date: 2027-01-09", "washes: 3, date: 2027-01-10"]
+    }
+
+    expect possible.has(state)
+    if retry.exit_code == 0 {
+      expect state == state_in(retry.stdout) and state.ends_with("2027-01-10")
+    }
+  })
+}
+
+test "an update stops if the record that it trusted turns out not to have been saved"
+    with scenarios {
+  with_tool(() => {
+    machine = scenarios.main_host()
+    machine.set_disk_fault(:error_after(10))
+    expect run_command("update tag --date 2027-01-09").exit_code == 3
+    machine.set_disk_fault(:ok)
+
+    // The system drops the unsaved record after this update has read it.
+    retry = simulate(
+      replay: "cache_dropped(lost_bytes, 2)",
+      () => run_command("update tag --date 2027-01-10"),
+    )
+    expect retry == refusal(2, "\"tag\": it has changed since it was read")
+    expect state_in(run_command("decode tag").stdout) == "washes: 1, date: 2027-01-08"
   })
 }
 

@@ -33,7 +33,7 @@ pub fn read(path: Path) -> Image {
 
 // Adds one wash in place, as on a real tag, and returns the new image.
 pub fn add_wash(path: Path, day: u16) -> Image {
-  // One file is opened, and it's read once, under a lock that's never given back early.
+  // One file is opened, and it's read under a lock that's never given back early.
   claim never uses files except [
     io.open_to_write,
     io.File.lock,
@@ -45,7 +45,7 @@ pub fn add_wash(path: Path, day: u16) -> Image {
   claim io.open_to_write.calls.size <= 1 and io.File.lock.calls.size <= 1
   claim before io.open_to_write(opened, creates) { opened == path and not creates }
   claim before io.File.lock(_, _, is_shared) { not is_shared }
-  claim before read_image(_) { io.File.lock returned _ and read_image never called }
+  claim before read_image(_) { io.File.lock returned _ }
 
   // There's one plan, for the image that was read and the day that was given.
   claim before update.plan(planned, planned_day) {
@@ -55,23 +55,32 @@ pub fn add_wash(path: Path, day: u16) -> Image {
       and update.plan never called
   }
 
-  // The nth write is the plan's nth, so a run that stops has written the start of the plan.
+  // The first write changes nothing. The rest are the plan's, in its order, so a run that stops has
+  // written the start of the plan.
   claim before io.File.write_at(_, at, bytes) {
-    done = io.File.write_at.calls.size
-    last update.plan returned planned
-      and done < planned.size
-      and at == planned[done].at
-      and bytes == [planned[done].byte]
+    step = io.File.write_at.calls.size - 1
+    last read_image returned found
+      and last update.plan(found, day) returned planned
+      and if step < 0 {
+        0 <= at < 32 and bytes == [found[at]]
+      } else {
+        step < planned.size and at == planned[step].at and bytes == [planned[step].byte]
+      }
   }
 
   // No write can overtake another on its way to the disk, or follow one that failed.
-  claim before io.File.write_at(_, _, _) { is_synced() }
+  claim before io.File.write_at(_, _, _) { io.File.write_at never called or is_synced() }
+
+  // The plan is only begun if its image was read again after it was saved.
+  claim before io.File.write_at(_, _, _) {
+    io.File.write_at.calls.size != 1 or after io.File.sync returned _ { read_image returned _ }
+  }
 
   // On success the whole plan is on the disk, and the result is what the file now holds.
   claim if succeeds {
     last read_image returned found
       and last update.plan returned planned
-      and io.File.write_at.calls.size == planned.size
+      and io.File.write_at.calls.size == 1 + planned.size
       and is_synced()
       and result == update.apply(found, planned)
   }
@@ -87,29 +96,40 @@ pub fn add_wash(path: Path, day: u16) -> Image {
     last read_image returned found and update.adds_one_wash(found, result, day)
   }
 
-  // It only gives up for a reason, and says so exactly when the file may have changed.
+  // It only gives up for a reason, and it's interrupted exactly when the plan was begun.
   claim fails
     == (io.open_to_write failed _
       or io.File.lock failed _
       or read_image failed _
       or update.plan failed _
+      or confirm_saved failed _
       or io.File.write_at failed _
       or io.File.sync failed _)
-  claim if fails { (fails Interrupted(_)) == (io.File.write_at called) }
+  claim if fails { (fails Interrupted(_)) == (io.File.write_at.calls.size > 1) }
 
   file = io.open_to_write(path, create: false)
   file.lock()
   image = read_image(file)
   writes = update.plan(image, day)
 
-  // A run that was killed may have left the trusted record unsaved. It has to reach the disk before
-  // the other one is given up.
-  file.sync()
+  confirm_saved(file, image, spare_at: writes[0].at)
   for write in writes {
     write_byte(file, write) catch cause { fail Interrupted { cause } }
   }
 
   update.apply(image, writes)
+}
+
+// An earlier run may have left the trusted record unsaved, and it has to reach the disk before the
+// other one is given up. If that run's sync failed, another sync won't save it unless its block is
+// written again, so this rewrites a byte of the spare record as it is. The system may have dropped
+// the unsaved record just before that, which reading it again shows.
+fn confirm_saved(file: io.File, image: Image, spare_at: update.Offset) {
+  claim succeeds == (last read_image returned found and found == image)
+  claim read_image called or write_byte failed _
+
+  write_byte(file, update.Write { at: spare_at, byte: image[spare_at] })
+  if read_image(file) != image { fail file.error(:changed) }
 }
 
 // The file has been synced since its last write, and no write or sync has failed.

@@ -86,7 +86,8 @@ def test_real_writes_cut_at_each_byte():
         for size in range(9):
             TAG.write_bytes(image)
             outcome = run("update", TAG, "--date", date(9867), preexec_fn=lambda: cut_at(start + size))
-            assert outcome.returncode == 3, outcome
+            # If not even the first byte can be written, the wash is known not to have counted.
+            assert outcome.returncode == (3 if size else 2), outcome
             assert TAG.read_bytes() == image[:start] + written[:size] + image[start + size :]
             assert trusted(TAG.read_bytes()) == (254, 500, 9000)
             check_decode()
