@@ -47,6 +47,7 @@ pub fn decode(bytes: [u8]) -> Reading {
 
   claim (result is :intact(_))
     == (bytes[0] != 0xff and bytes.load_be32(5) == crc.crc32_of(0, bytes[..5]))
+  claim (result == :unfinished) == (bytes[0] == 0xff)
   claim if result is :intact(held) {
     held.sequence == bytes[0]
       and held.washes == 256 * Int(bytes[1]) + bytes[2]

@@ -1,4 +1,6 @@
 // The printed form of a tag.
+must not panic
+
 import ./days
 import ./tag { Image, Slot }
 

@@ -33,6 +33,7 @@ pub data Trusted { slot: Slot, record: Record }
 pub fn create(identity: u64, washes: u16, day: u16) -> Image {
   claim has_good_header(result) and item(result) == identity
   claim trusted(result) == Trusted { slot: :a, record: Record { sequence: 0, washes, day } }
+  claim every at in 23..32 { result[at] == 0xff }
 
   var image = [record.unfinished_mark; image_size]
   image.store_be16(0, signature)
@@ -84,6 +85,11 @@ pub fn trusted(image: Image) -> Trusted? {
     if result is some(chosen) and reading(image, slot) is :intact(rival) {
       not record.is_newer(rival.sequence, chosen.record.sequence)
     }
+  }
+
+  // Equal sequence numbers go to A.
+  claim if result is some(chosen) and chosen.slot == :b and reading(image, :a) is :intact(rival) {
+    chosen.record.sequence != rival.sequence
   }
 
   match (reading(image, :a), reading(image, :b)) {

@@ -1,4 +1,6 @@
 // Keeps a tag's image in a file.
+must not panic
+
 import io
 import ./tag { Image, Problem, image_size }
 import ./update
