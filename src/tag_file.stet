@@ -74,8 +74,12 @@ pub fn add_wash(path: Path, day: u16) -> Image {
   claim before io.File.write_at(_, _, _) { io.File.write_at never called or is_synced() }
 
   // The plan is only begun if its image was read again after it was saved.
+  claim before read_image(_) {
+    read_image never called or (io.File.write_at called and is_synced())
+  }
+
   claim before io.File.write_at(_, _, _) {
-    io.File.write_at.calls.size != 1 or after io.File.sync returned _ { read_image returned _ }
+    io.File.write_at never called or read_image.calls.size == 2
   }
 
   // On success the whole plan is on the disk, and the result is what the file now holds.
