@@ -33,24 +33,50 @@ If one record is `damaged`, the other is shown, and it may be a wash behind. If 
 | 4 | The work was done, but the output couldn't be printed |
 
 ## What's proved
-For any 32 bytes:
-- Reading picks the newest intact record, even after the sequence number has wrapped. It picks
-  none exactly when neither is intact.
-- An update writes no byte of the identity or the trusted record.
-- An update that's cut off before its last byte reads as the old state, without relying on the
+Of the format, for any 32 bytes:
+- Reading picks the newest intact record, even after the sequence number has wrapped, and A in a
+  tie. It picks none exactly when neither is intact.
+- An update's plan has no byte of the identity or the trusted record.
+- A plan that's cut off before its last byte reads as the old state, without relying on the
   checksum. A finished one reads as one more wash, on the given day.
 - An update is planned whenever a record is trusted and its count is below 65,535, and never otherwise.
 - A new image reads back with its identity, count and day.
-- The code that parses images and plans updates can't panic.
+- The code that parses images, plans updates, keeps them in files and formats them can't panic.
 
-It's also proved that `update` locks the file before reading it, and that each byte it writes comes
-from the plan for the image that it read.
+Of the commands, once their arguments have been read:
+- `decode` prints the count and date of the record that's trusted in the named file, and exits with
+  0. If neither record is intact it prints no count or date, and exits with 1. It changes no file.
+- `update` takes an exclusive lock on the named file before it reads it, and plans one wash for that
+  image. The day is `--date`, or else the clock's date in the local time zone.
+- Apart from one byte that it first rewrites unchanged, `update` writes just the plan's bytes, in
+  order, and syncs each before the next. It stops at the first failure.
+- `update` exits with 0 or 4 only when the whole plan has been written and synced. If it fails, it
+  exits with 3 exactly when it had begun the plan.
+- `create` and `update` print the image that they wrote. If they're refused, they print no image.
+  For all three commands, output that's lost gives exit code 4.
+- `create` writes only by the library call that refuses a name that's taken.
+
+## Where the proofs stop
+They end at the standard library's calls for arguments, files, output, dates and time zones, and
+take those on trust. So they don't show that a lock keeps another update out, or that a sync reaches
+the disk. They suppose that a byte is written whole or not at all, without disturbing its neighbors,
+and that no other program writes to the file during a command.
+
+If a disk has failed a sync (exit code 3), `decode` may show a wash that's only in memory. A power
+cut before the next update then takes the tag back to its old state.
 
 ## What's only tested
-- That all the planned bytes reach the file, in order, and that kills, power cuts and disk failures
-  leave the old state or the new one.
-- That two updates at once both count, and that `create` never overwrites a file.
-- The arguments, dates, printed form and exit codes.
+- That kills, power cuts and disk failures leave the old state or the new one, even when one follows
+  a failed sync. These run on a simulated disk, and test/model.py cuts real writes short.
+- That updates at once all count, that a decode during one shows the old state or the new, and that
+  `create` never overwrites a file.
+- How arguments are read, including `--item`'s hex digits, and that a command with no `--date`
+  isn't refused without cause.
+- The error messages, and which refusals exit with 1 and which with 2.
 - That the layout is FORMAT.md's, by comparison with a second implementation in test/model.py.
 - That a change to any one byte of a record is noticed. Wider damage can match the checksum by
   chance, about once in four billion times, and so can a forgery.
+
+## What's checked at run time
+Before it starts its plan, each `update` syncs the file and reads it again, and stops if it differs.
+The limits in package.stet keep the program to the file that's named and the time zone files.
