@@ -1,8 +1,10 @@
 // These tests run the real main on a simulated machine.
+import sim
 import server/scenarios {
   CommandResult, check_all_or_nothing, check_concurrent, read_file_bytes, run_command, write_file,
 }
 import ./samples { bytes_of, created_hex, washed_hex }
+import ./update
 
 const create_new = "create new --item E004015012345678 --date 2027-01-06"
 
@@ -39,6 +41,22 @@ fn damaged_at(offsets: [Int]) -> List<u8> {
 // Returns a report's count and date, on one line.
 fn state_in(output: Str) -> Text {
   output.lines().filter(line => line.starts_with("washes") or line.starts_with("date")).join(", ")
+}
+
+const past_last_operation = 100
+
+// Runs an update, and lets another program act just before one of its file operations. The second
+// result is false if the update had ended by then.
+fn update_disturbed_at(operation: Int, disturb: concurrent fn()) -> (CommandResult, Bool) {
+  (outcome, disturbed) = sim.pause_at_file_operation(
+    operation,
+    1m,
+    () => run_command("update tag --date 2027-01-09"),
+    _ => disturb(),
+  )
+
+  if operation == past_last_operation { expect disturbed is none }
+  (outcome, disturbed is not none)
 }
 
 test "create writes the image and shows it" with scenarios {
@@ -235,6 +253,28 @@ test "three updates at once are each shown their own count" with scenarios {
 
     expect states.map(state => state.cut(',').0) == ["washes: 2", "washes: 3", "washes: 4"]
     expect state_in(run_command("decode tag").stdout) == states[2]
+  })
+}
+
+test "an update stops if another tag's image is copied over its file" with scenarios {
+  other = tag.create(0xbb, 7, 9000)
+  other_washed = update.apply(other, update.plan(other, 9870))
+  operation = each(1..=past_last_operation)
+  with_tool(() => {
+    (outcome, was_copied) = update_disturbed_at(operation, () => write_file("tag", other))
+    if not was_copied { return }
+
+    bytes = read_file_bytes("tag") else panic("the file is gone")
+    if outcome.exit_code == 0 {
+      // The copy came before the update's first read, or after its last.
+      expect bytes == if outcome.stdout.contains("00BB") { other_washed[..] } else { other[..] }
+    } else {
+      // Nothing can hold back a byte that was just about to be written.
+      expect outcome.exit_code is 2 | 3 and outcome.stdout == ""
+      expect outcome.stderr.contains("it has changed since it was read")
+      expect bytes.size == 32
+      expect List.filled_by(32, at => Int(bytes[at] != other[at])).sum() <= 1
+    }
   })
 }
 
