@@ -91,6 +91,16 @@ pub fn add_wash(path: Path, day: u16) -> Image {
       and result == update.apply(found, planned)
   }
 
+  // Other programs may ignore the lock. So a byte is only written if the file has just been seen to
+  // hold the image that was planned for, with no changes but the plan's so far.
+  claim before io.File.write_at(_, _, _) {
+    done = max(io.File.write_at.calls.size - 1, 0)
+    last update.plan(original, _) returned planned
+      and is_seen_to_hold(update.apply(original, planned[..done]))
+  }
+
+  claim if succeeds { is_seen_to_hold(result) }
+
   // Whatever the plan says, no write lands on the identity or the trusted record.
   claim before io.File.write_at(_, at, _) {
     last read_image returned found
@@ -144,6 +154,13 @@ spec fn is_synced() -> Bool {
     and io.File.sync never failed
     and io.File.write_at never failed
     and after io.File.write_at(_, _, _) returned _ { io.File.sync returned _ }
+}
+
+// The file has been read since its last sync, and this is what it held.
+spec fn is_seen_to_hold(image: Image) -> Bool {
+  last read_image returned found
+    and found == image
+    and after io.File.sync returned _ { read_image returned _ }
 }
 
 // Syncing each byte keeps the disk from reordering them.
