@@ -46,8 +46,8 @@ The tag reads as before until the last of these ten bytes is written. This doesn
 checksum, which a half-written record could match by chance. The checksum is there for other damage.
 
 A file can read as holding bytes that never reached the disk. So before step 1, the command rewrites
-byte 0 of the other record with the value that it has, syncs the file, and checks that the image
-reads the same.
+byte 0 of the other record with the value that it has. After that byte, and after each of the ten,
+it syncs the file and reads it back, and stops unless the image is the one that it expects.
 
 ## Example
 Item `E004015012345678` was created on 2027-01-06 with no washes, and washed on 2027-01-08.

@@ -49,9 +49,10 @@ Of the commands, once their arguments have been read:
 - `update` takes an exclusive lock on the named file before it reads it, and plans one wash for that
   image. The day is `--date`, or else the clock's date in the local time zone.
 - Apart from one byte that it first rewrites unchanged, `update` writes just the plan's bytes, in
-  order, and syncs each before the next. It stops at the first failure.
-- `update` exits with 0 or 4 only when the whole plan has been written and synced. If it fails, it
-  exits with 3 exactly when it had begun the plan.
+  order. After each it syncs the file and reads it back. It stops at the first failure, or if the
+  file holds anything but what it expects.
+- `update` exits with 0 or 4 only when the whole plan has been written, synced and read back. If it
+  fails, it exits with 3 exactly when it had begun the plan.
 - `create` and `update` print the image that they wrote. If they're refused, they print no image.
   For all three commands, output that's lost gives exit code 4.
 - `create` writes only by the library call that refuses a name that's taken.
@@ -59,8 +60,11 @@ Of the commands, once their arguments have been read:
 ## Where the proofs stop
 They end at the standard library's calls for arguments, files, output, dates and time zones, and
 take those on trust. So they don't show that a lock keeps another update out, or that a sync reaches
-the disk. They suppose that a byte is written whole or not at all, without disturbing its neighbors,
-and that no other program writes to the file during a command.
+the disk. They suppose that a byte is written whole or not at all, without disturbing its neighbors.
+
+A program such as `cp` ignores the lock. If it overwrites the file during an update, the update stops
+and says so. But one byte may already be on its way, and can spoil a record of the new image. To rule
+that out, have the other program take the lock, as in `flock sheet.tag cp backup.tag sheet.tag`.
 
 If a disk has failed a sync (exit code 3), `decode` may show a wash that's only in memory. A power
 cut before the next update then takes the tag back to its old state.
@@ -78,5 +82,4 @@ cut before the next update then takes the tag back to its old state.
   chance, about once in four billion times, and so can a forgery.
 
 ## What's checked at run time
-Before it starts its plan, each `update` syncs the file and reads it again, and stops if it differs.
 The limits in package.stet keep the program to the file that's named and the time zone files.

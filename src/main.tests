@@ -278,6 +278,22 @@ test "an update stops if another tag's image is copied over its file" with scena
   })
 }
 
+test "an update stops if its file is cut short" with scenarios {
+  operation = each(1..=past_last_operation)
+  with_tool(() => {
+    (outcome, was_cut) = update_disturbed_at(operation, () => write_file("tag", ""))
+    if not was_cut { return }
+
+    if outcome.exit_code is 0 | 1 {
+      // The cut came after the update's last read, or before its first.
+      expect read_file_bytes("tag") == bytes_of("")
+    } else {
+      expect outcome.exit_code is 2 | 3 and outcome.stdout == ""
+      expect outcome.stderr.contains("it has changed since it was read")
+    }
+  })
+}
+
 test "kills, power cuts and disk failures never lose a wash or invent one" with scenarios {
   with_tool(() => {
     // The tag starts with one wash. Each update that exits with 0 has to count, and any other may.

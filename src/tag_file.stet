@@ -5,7 +5,7 @@ import io
 import ./tag { Image, Problem, image_size }
 import ./update
 
-// The file now reads as the old state or the new one, and there's no telling which.
+// The plan was begun, and there's no telling whether the file has the wash.
 pub data Interrupted { cause: io.Error }
 
 // Fails if the name is taken, so that no tag's history is overwritten.
@@ -61,10 +61,9 @@ pub fn add_wash(path: Path, day: u16) -> Image {
   // written the start of the plan.
   claim before io.File.write_at(_, at, bytes) {
     step = io.File.write_at.calls.size - 1
-    last read_image returned found
-      and last update.plan(found, day) returned planned
+    last update.plan(original, _) returned planned
       and if step < 0 {
-        0 <= at < 32 and bytes == [found[at]]
+        0 <= at < 32 and bytes == [original[at]]
       } else {
         step < planned.size and at == planned[step].at and bytes == [planned[step].byte]
       }
@@ -73,22 +72,13 @@ pub fn add_wash(path: Path, day: u16) -> Image {
   // No write can overtake another on its way to the disk, or follow one that failed.
   claim before io.File.write_at(_, _, _) { io.File.write_at never called or is_synced() }
 
-  // The plan is only begun if its image was read again after it was saved.
-  claim before read_image(_) {
-    read_image never called or (io.File.write_at called and is_synced())
-  }
-
-  claim before io.File.write_at(_, _, _) {
-    io.File.write_at never called or read_image.calls.size == 2
-  }
-
   // On success the whole plan is on the disk, and the result is what the file now holds.
   claim if succeeds {
-    last read_image returned found
-      and last update.plan returned planned
+    last update.plan(original, _) returned planned
       and io.File.write_at.calls.size == 1 + planned.size
       and is_synced()
-      and result == update.apply(found, planned)
+      and result == update.apply(original, planned)
+      and is_seen_to_hold(result)
   }
 
   // Other programs may ignore the lock. So a byte is only written if the file has just been seen to
@@ -99,8 +89,6 @@ pub fn add_wash(path: Path, day: u16) -> Image {
       and is_seen_to_hold(update.apply(original, planned[..done]))
   }
 
-  claim if succeeds { is_seen_to_hold(result) }
-
   // Whatever the plan says, no write lands on the identity or the trusted record.
   claim before io.File.write_at(_, at, _) {
     last read_image returned found
@@ -109,7 +97,7 @@ pub fn add_wash(path: Path, day: u16) -> Image {
   }
 
   claim if succeeds {
-    last read_image returned found and update.adds_one_wash(found, result, day)
+    last update.plan(original, _) returned _ and update.adds_one_wash(original, result, day)
   }
 
   // It only gives up for a reason, and it's interrupted exactly when the plan was begun.
@@ -118,7 +106,7 @@ pub fn add_wash(path: Path, day: u16) -> Image {
       or io.File.lock failed _
       or read_image failed _
       or update.plan failed _
-      or confirm_saved failed _
+      or confirm_holds failed _
       or io.File.write_at failed _
       or io.File.sync failed _)
   claim if fails { (fails Interrupted(_)) == (io.File.write_at.calls.size > 1) }
@@ -128,24 +116,35 @@ pub fn add_wash(path: Path, day: u16) -> Image {
   image = read_image(file)
   writes = update.plan(image, day)
 
-  confirm_saved(file, image, spare_at: writes[0].at)
-  for write in writes {
-    write_byte(file, write) catch cause { fail Interrupted { cause } }
+  // An earlier run may have left the trusted record unsaved, and it has to reach the disk before
+  // the other one is given up. If that run's sync failed, another sync won't save it unless its
+  // block is written again, so this rewrites a byte of the spare record as it is. The system may
+  // have dropped the unsaved record just before that, which reading it again shows.
+  spare_at = writes[0].at
+  write_byte(file, update.Write { at: spare_at, byte: image[spare_at] })
+  confirm_holds(file, image)
+
+  var written = image
+  for step, write in writes {
+    written = update.apply(image, writes[..step + 1])
+    {
+      write_byte(file, write)
+      confirm_holds(file, written)
+    } catch cause {
+      fail Interrupted { cause }
+    }
   }
 
-  update.apply(image, writes)
+  written
 }
 
-// An earlier run may have left the trusted record unsaved, and it has to reach the disk before the
-// other one is given up. If that run's sync failed, another sync won't save it unless its block is
-// written again, so this rewrites a byte of the spare record as it is. The system may have dropped
-// the unsaved record just before that, which reading it again shows.
-fn confirm_saved(file: io.File, image: Image, spare_at: update.Offset) {
-  claim succeeds == (last read_image returned found and found == image)
-  claim read_image called or write_byte failed _
+// The plan is only right for the image that it was made for, and `cp` doesn't wait for the lock.
+fn confirm_holds(file: io.File, expected: Image) {
+  claim succeeds == (last read_image returned found and found == expected)
+  claim read_image called
 
-  write_byte(file, update.Write { at: spare_at, byte: image[spare_at] })
-  if read_image(file) != image { fail file.error(:changed) }
+  found = read_image(file) catch Problem(_) { fail file.error(:changed) }
+  if found != expected { fail file.error(:changed) }
 }
 
 // The file has been synced since its last write, and no write or sync has failed.
