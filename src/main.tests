@@ -294,6 +294,31 @@ test "an update stops if its file is cut short" with scenarios {
   })
 }
 
+test "a finished update is in the named file, even if a copy takes that name" with scenarios {
+  operation = each(1..=past_last_operation)
+  with_tool(() => {
+    // An editor or `cp --backup` moves the file aside, and makes a new one.
+    (outcome, _) = update_disturbed_at(operation, () => scenarios.main_host().run_function(() => {
+      io.rename("tag", "backup")
+      io.copy_file("backup", "tag")
+    }))
+
+    state = state_in(run_command("decode tag").stdout)
+    match outcome.exit_code {
+      0 => expect state == "washes: 2, date: 2027-01-09"
+      2 => expect state == "washes: 1, date: 2027-01-08"
+      else => {
+        expect outcome.exit_code == 3
+        expect state is "washes: 1, date: 2027-01-08" | "washes: 2, date: 2027-01-09"
+      }
+    }
+
+    if outcome.exit_code != 0 {
+      expect outcome.stderr.contains("it has changed since it was read")
+    }
+  })
+}
+
 test "kills, power cuts and disk failures never lose a wash or invent one" with scenarios {
   with_tool(() => {
     // The tag starts with one wash. Each update that exits with 0 has to count, and any other may.
