@@ -89,6 +89,10 @@ pub fn add_wash(path: Path, day: u16) -> Image {
       and is_seen_to_hold(update.apply(original, planned[..done]))
   }
 
+  // The path still leads to the open file before each write, and after the last.
+  claim before io.File.write_at(_, _, _) { is_seen_at(path) }
+  claim if succeeds { is_seen_at(path) }
+
   // Whatever the plan says, no write lands on the identity or the trusted record.
   claim before io.File.write_at(_, at, _) {
     last read_image returned found
@@ -160,6 +164,16 @@ spec fn is_seen_to_hold(image: Image) -> Bool {
   last read_image returned found
     and found == image
     and after io.File.sync returned _ { read_image returned _ }
+}
+
+// The path has been looked up since the lock was taken and since the last sync, and it led to the
+// open file.
+spec fn is_seen_at(path: Path) -> Bool {
+  last io.stat(path) returned some(named)
+    and last io.File.stat returned opened
+    and named.is_same_file(opened)
+    and (after io.File.lock returned _ { io.stat returned _ })
+    and after io.File.sync returned _ { io.stat returned _ }
 }
 
 // Syncing each byte keeps the disk from reordering them.
