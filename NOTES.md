@@ -17,7 +17,7 @@
 ## Other rules
 - FORMAT.md gives the layout, and the rules for reading and updating it.
 - An update waits for any other update of the same file. Decoding doesn't wait.
-- An update stops if it finds that another program has changed the file. It exits with 3 if it had
-  begun to write the new record, and otherwise with 2.
+- An update stops if it finds that another program has changed, moved or replaced the file. It exits
+  with 3 if it had begun to write the new record, and otherwise with 2.
 - Two updates with the same date are two washes.
 - The identity may be typed in either case, and is printed in capitals.

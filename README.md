@@ -50,7 +50,7 @@ Of the commands, once their arguments have been read:
   image. The day is `--date`, or else the clock's date in the local time zone.
 - Apart from one byte that it first rewrites unchanged, `update` writes just the plan's bytes, in
   order. After each it syncs the file and reads it back. It stops at the first failure, or if the
-  file holds anything but what it expects.
+  file holds anything but what it expects, or no longer has that name.
 - `update` exits with 0 or 4 only when the whole plan has been written, synced and read back. If it
   fails, it exits with 3 exactly when it had begun the plan.
 - `create` and `update` print the image that they wrote. If they're refused, they print no image.

@@ -39,6 +39,8 @@ pub fn add_wash(path: Path, day: u16) -> Image {
   claim never uses files except [
     io.open_to_write,
     io.File.lock,
+    io.stat,
+    io.File.stat,
     read_image,
     io.File.write_at,
     io.File.sync,
@@ -110,6 +112,7 @@ pub fn add_wash(path: Path, day: u16) -> Image {
       or io.File.lock failed _
       or read_image failed _
       or update.plan failed _
+      or confirm_named failed _
       or confirm_holds failed _
       or io.File.write_at failed _
       or io.File.sync failed _)
@@ -117,6 +120,7 @@ pub fn add_wash(path: Path, day: u16) -> Image {
 
   file = io.open_to_write(path, create: false)
   file.lock()
+  confirm_named(file, path)
   image = read_image(file)
   writes = update.plan(image, day)
 
@@ -125,21 +129,39 @@ pub fn add_wash(path: Path, day: u16) -> Image {
   // block is written again, so this rewrites a byte of the spare record as it is. The system may
   // have dropped the unsaved record just before that, which reading it again shows.
   spare_at = writes[0].at
-  write_byte(file, update.Write { at: spare_at, byte: image[spare_at] })
-  confirm_holds(file, image)
+  write_byte(file, path, update.Write { at: spare_at, byte: image[spare_at] }, expected: image)
 
   var written = image
   for step, write in writes {
+    invariant io.File.write_at.calls.size == 1 + step
+    invariant written == update.apply(image, writes[..step])
+    invariant is_seen_to_hold(written)
+
     written = update.apply(image, writes[..step + 1])
-    {
-      write_byte(file, write)
-      confirm_holds(file, written)
-    } catch cause {
-      fail Interrupted { cause }
-    }
+    write_byte(file, path, write, expected: written) catch cause { fail Interrupted { cause } }
   }
 
   written
+}
+
+// Syncing each byte keeps the disk from reordering them.
+fn write_byte(file: io.File, path: Path, write: update.Write, expected: Image) {
+  file.write_at(write.at, [write.byte])
+  file.sync()
+  confirm_named(file, path)
+  confirm_holds(file, expected)
+}
+
+// An open file keeps taking writes after it's been moved aside, where nobody would look for them.
+fn confirm_named(file: io.File, path: Path) {
+  claim succeeds
+    == (last io.stat(path) returned some(named)
+      and last io.File.stat returned opened
+      and named.is_same_file(opened))
+  claim io.stat called
+
+  named = io.stat(path) else fail file.error(:changed)
+  if not named.is_same_file(file.stat()) { fail file.error(:changed) }
 }
 
 // The plan is only right for the image that it was made for, and `cp` doesn't wait for the lock.
@@ -174,12 +196,6 @@ spec fn is_seen_at(path: Path) -> Bool {
     and named.is_same_file(opened)
     and (after io.File.lock returned _ { io.stat returned _ })
     and after io.File.sync returned _ { io.stat returned _ }
-}
-
-// Syncing each byte keeps the disk from reordering them.
-fn write_byte(file: io.File, write: update.Write) {
-  file.write_at(write.at, [write.byte])
-  file.sync()
 }
 
 fn read_image(file: io.File) -> Image {
