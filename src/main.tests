@@ -122,6 +122,17 @@ test "decode says so if neither record is intact" with scenarios {
   })
 }
 
+test "decode says that neither record is intact even if its output is lost" with scenarios {
+  with_tool(() => {
+    write_file("tag", damaged_at([16, 25]))
+    process = scenarios.start_command("decode tag")
+    process.close_output()
+    exit_code = process.wait_for_exit(1m)
+    expect process.stderr().trim() == "linentag: {no_record}"
+    expect exit_code == 1
+  })
+}
+
 test "a file that isn't a tag's image is refused" with scenarios {
   with_tool(() => {
     for (bytes, message) in [
