@@ -115,10 +115,10 @@ fn report_error(exit_code: u8, message: Str) -> u8 {
 }
 
 // The image's report is all that was printed, and the exit code is the usual one. Or else the
-// output was lost, and the code says so.
+// output was lost, which only changes the code of a command that did its work.
 spec fn shows(image: Image, exit_code: u8, usual_code: u8) -> Bool {
   if io.write_stdout failed _ {
-    exit_code == 4
+    exit_code == if usual_code == 0 { 4 } else { usual_code }
   } else {
     exit_code == usual_code and io.printed() is some(text) and report.is_report_of(text, image)
   }
@@ -155,9 +155,7 @@ fn main() -> u8 {
   }
 
   claim after tag_file.read returned image {
-    if tag.trusted(image) is none and result != 4 {
-      report_error(1, Problem.no_intact_record.message) called
-    }
+    if tag.trusted(image) is none { report_error(1, Problem.no_intact_record.message) called }
   }
 
   // A create or an update that finished shows the new image.
