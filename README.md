@@ -45,7 +45,8 @@ Of the format, for any 32 bytes:
 
 Of the commands, once their arguments have been read:
 - `decode` prints the count and date of the record that's trusted in the named file, and exits with
-  0. If neither record is intact it prints no count or date, and exits with 1. It changes no file.
+  0. If neither record is intact it says so, prints no count or date, and exits with 1. It changes
+  no file.
 - `update` takes an exclusive lock on the named file before it reads it, and plans one wash for that
   image. The day is `--date`, or else the clock's date in the local time zone.
 - Apart from one byte that it first rewrites unchanged, `update` writes just the plan's bytes, in
@@ -54,7 +55,7 @@ Of the commands, once their arguments have been read:
 - `update` exits with 0 or 4 only when the whole plan has been written, synced and read back. If it
   fails, it exits with 3 exactly when it had begun the plan.
 - `create` and `update` print the image that they wrote. If they're refused, they print no image.
-  For all three commands, output that's lost gives exit code 4.
+- A command that would have exited with 0 exits with 4 if its output is lost.
 - `create` writes only by the library call that refuses a name that's taken.
 
 ## Where the proofs stop

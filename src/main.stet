@@ -103,8 +103,12 @@ fn run(command: Command) {
     }
     :decode(file) => {
       image = tag_file.read(file.path())
+      if tag.trusted(image) is none {
+        show(image) catch OutputLost(_) {}  // That there's no count is the worse news.
+        fail Problem.no_intact_record
+      }
+
       show(image)
-      if tag.trusted(image) is none { fail Problem.no_intact_record }
     }
     :update(file, options) => show(tag_file.add_wash(file.path(), day_to_record(options.date)))
   }
