@@ -107,15 +107,7 @@ pub fn add_wash(path: Path, day: u16) -> Image {
   }
 
   // It only gives up for a reason, and it's interrupted exactly when the plan was begun.
-  claim fails
-    == (io.open_to_write failed _
-      or io.File.lock failed _
-      or read_image failed _
-      or update.plan failed _
-      or confirm_named failed _
-      or confirm_holds failed _
-      or io.File.write_at failed _
-      or io.File.sync failed _)
+  claim fails == has_failed_step()
   claim if fails { (fails Interrupted(_)) == (io.File.write_at.calls.size > 1) }
 
   file = io.open_to_write(path, create: false)
@@ -136,6 +128,7 @@ pub fn add_wash(path: Path, day: u16) -> Image {
     invariant io.File.write_at.calls.size == 1 + step
     invariant written == update.apply(image, writes[..step])
     invariant is_seen_to_hold(written)
+    invariant not has_failed_step()
 
     written = update.apply(image, writes[..step + 1])
     write_byte(file, path, write, expected: written) catch cause { fail Interrupted { cause } }
@@ -158,7 +151,7 @@ fn confirm_named(file: io.File, path: Path) {
     == (last io.stat(path) returned some(named)
       and last io.File.stat returned opened
       and named.is_same_file(opened))
-  claim io.stat called
+  claim io.stat(path) called
 
   named = io.stat(path) else fail file.error(:changed)
   if not named.is_same_file(file.stat()) { fail file.error(:changed) }
@@ -171,6 +164,18 @@ fn confirm_holds(file: io.File, expected: Image) {
 
   found = read_image(file) catch Problem(_) { fail file.error(:changed) }
   if found != expected { fail file.error(:changed) }
+}
+
+// One of an update's steps has failed.
+spec fn has_failed_step() -> Bool {
+  io.open_to_write failed _
+    or io.File.lock failed _
+    or read_image failed _
+    or update.plan failed _
+    or confirm_named failed _
+    or confirm_holds failed _
+    or io.File.write_at failed _
+    or io.File.sync failed _
 }
 
 // The file has been synced since its last write, and no write or sync has failed.
@@ -194,8 +199,8 @@ spec fn is_seen_at(path: Path) -> Bool {
   last io.stat(path) returned some(named)
     and last io.File.stat returned opened
     and named.is_same_file(opened)
-    and (after io.File.lock returned _ { io.stat returned _ })
-    and after io.File.sync returned _ { io.stat returned _ }
+    and (after io.File.lock returned _ { io.stat(path) returned _ })
+    and after io.File.sync returned _ { io.stat(path) returned _ }
 }
 
 fn read_image(file: io.File) -> Image {

@@ -45,6 +45,7 @@ pub fn plan(image: Image, day: u16) -> Plan {
   for i in 1..record_size { writes[i] = Write { at: start + i, byte: bytes[i] } }
   writes[record_size] = Write { at: start, byte: sequence }
 
+  // Both lemmas start from the writes being in FORMAT.md's order.
   prove is_plan_for(writes, spare, bytes)
   prove every cut in 1..write_count { tag.trusted(apply(image, writes[..cut])) == current } by {
     cut_short(image, writes, spare, bytes, cut)
