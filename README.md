@@ -21,8 +21,10 @@ alternating wash records. [FORMAT.md](FORMAT.md) specifies the layout. Build it 
 `update` adds one wash. The date is today's, in local time, unless you give `--date`. For an item
 that's been washed before, give `create` its count with `--washes N`.
 
-If one record is `damaged`, the other is shown, and it may be a wash behind. If neither is intact,
-`decode` prints no count or date, and `update` refuses the tag.
+If one record is `damaged`, the other is shown, and it may be a wash behind. The same goes for
+`blank or unfinished`, which is how a record reads if damage turns its first byte to `FF`. `update`
+writes over such a record with no warning. If neither is intact, `decode` prints no count or date,
+and `update` refuses the tag.
 
 | Exit code | Meaning |
 |-:|-|
@@ -31,6 +33,8 @@ If one record is `damaged`, the other is shown, and it may be a wash behind. If 
 | 2 | A bad argument or time zone, or a file that can't be created, read or written. No wash was recorded |
 | 3 | An update was interrupted. Decode the tag before you try again, since the wash may have counted |
 | 4 | The work was done, but the output couldn't be printed |
+
+After Ctrl-C or a kill, an update exits with none of these. Treat that like 3.
 
 ## What's proved
 Of the format, for any 32 bytes:
@@ -44,9 +48,9 @@ Of the format, for any 32 bytes:
 - The code that parses images, plans updates, keeps them in files and formats them can't panic.
 
 Of the commands, once their arguments have been read:
-- `decode` prints the count and date of the record that's trusted in the named file, and exits with
-  0. If neither record is intact it says so, prints no count or date, and exits with 1. It changes
-  no file.
+- If the named file's size, first two bytes and identity are right, `decode` prints the trusted
+  record's count and date, and exits with 0. If neither record is intact it says so, prints no count
+  or date, and exits with 1. It changes no file.
 - `update` takes an exclusive lock on the named file before it reads it, and plans one wash for that
   image. The day is `--date`, or else the clock's date in the local time zone.
 - Apart from one byte that it first rewrites unchanged, `update` writes just the plan's bytes, in
@@ -67,8 +71,8 @@ A program such as `cp` ignores the lock. If it overwrites the file during an upd
 and says so. But one byte may already be on its way, and can spoil a record of the new image. To rule
 that out, have the other program take the lock, as in `flock sheet.tag cp backup.tag sheet.tag`.
 
-If a disk has failed a sync (exit code 3), `decode` may show a wash that's only in memory. A power
-cut before the next update then takes the tag back to its old state.
+After an update that was killed or exited with 3, `decode` may show a wash that's only in memory. A
+power cut before the next update can then take the tag back to its old state.
 
 ## What's only tested
 - That kills, power cuts and disk failures leave the old state or the new one, even when one follows
@@ -79,8 +83,9 @@ cut before the next update then takes the tag back to its old state.
   isn't refused without cause.
 - The error messages, and which refusals exit with 1 and which with 2.
 - That the layout is FORMAT.md's, by comparison with a second implementation in test/model.py.
-- That a change to any one byte of a record is noticed. Wider damage can match the checksum by
-  chance, about once in four billion times, and so can a forgery.
+- That a record with any one byte changed is never trusted. Wider damage can match the checksum by
+  chance, about once in four billion times. A forged record is trusted, and so is one that's copied
+  whole from another tag.
 
 ## What's checked at run time
 The limits in package.stet keep the program to the file that's named and the time zone files.
