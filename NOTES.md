@@ -1,25 +1,31 @@
 # Notes
 
 ## Open questions
-- Should an update refuse a date before the tag's last one? It doesn't, because one mistyped year
-  would then block every later wash.
-- Should a count be shown when the identity is damaged but a record is intact? It isn't, because
-  nobody could tell whose count it is.
-- Should an update warn before it writes over a damaged record? It doesn't. If that record was the
-  newer one, the count stays a wash short, and nothing on the tag shows it afterward.
-- Do other programs write to a tag's file while it's being updated? If so, they need to take its
-  lock. Otherwise one byte of the update can land in what they wrote, and spoil even its only record.
+None.
 
 ## Rules that must always hold
 1. I'm shown the newest intact record, even after the sequence number has wrapped to zero.
-2. An update never touches the record that's trusted, or the item's identity.
+2. An update never touches the record that's trusted, or the item's identity. The one exception, which
+   I accept, is the byte that it first rewrites unchanged. After a failed sync, that can land on a
+   record that has just become the trusted one again.
 3. If a write is cut off at any byte, I read the old state or the new one, and never a mixture.
 4. If neither record is intact, I'm told so, and no count is shown or written.
 5. A finished update adds exactly one wash. The count never wraps, and two updates at once both count.
 6. Creating a tag never overwrites a file.
+7. An update never writes over a damaged or unfinished record without telling me, apart from a new
+   tag's blank one.
+8. A healthy tag, washed in date order, never gets a warning.
+9. A warning never changes what's written to the tag.
 
 ## Other rules
 - FORMAT.md gives the layout, and the rules for reading and updating it.
+- An update warns if the record to be written over isn't intact, unless the tag is new: record A is
+  trusted with sequence 0, and all nine bytes of record B are `FF`. It then warns if the wash's date
+  is before the trusted record's. It still records the wash.
+- Each warning is one line on standard error, printed before the new record is begun. An update
+  that's refused gives none. One that can't be printed stops nothing, and doesn't change the exit code.
+- Two updates at once never warn of each other's half-written record.
+- A tag whose identity is damaged is refused, even if a record is intact.
 - An update waits for any other update of the same file. Decoding doesn't wait.
 - An update stops if it finds that another program has changed, moved or replaced the file. It exits
   with 3 if it had begun to write the new record, and otherwise with 2.
