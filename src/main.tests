@@ -14,7 +14,15 @@ const created_text = "item: E004015012345678\nwashes: 0\ndate: 2027-01-06\n"
 const washed_text = "item: E004015012345678\nwashes: 1\ndate: 2027-01-08\n"
   + "record A: spare, sequence 0\nrecord B: trusted, sequence 1\n"
 
+// The first 14 bytes of item 4C494E454E30303F.
+const linen_header_hex = "4c014c494e454e30303f4c171166"
+
 const no_record = "neither wash record is intact, so the wash count is unknown"
+
+const b_is_damaged = "linentag: warning: record B is damaged, so the count may be short\n"
+
+const a_is_unfinished =
+  "linentag: warning: record A is blank or unfinished, so the count may be short\n"
 
 // The machine starts with FORMAT.md's example, in the file `tag`.
 fn with_tool(settings: [Str] = [], scene: fn()) {
@@ -204,11 +212,70 @@ test "an update records nothing if it can't tell today's date, until it's given 
   })
 }
 
-test "update writes over a damaged record" with scenarios {
+test "update warns of a damaged record, and writes over it" with scenarios {
   with_tool(() => {
     write_file("tag", damaged_at([25]))
-    expect run_command("update tag --date 2027-01-08") == CommandResult { stdout: washed_text }
+    expect run_command("update tag --date 2027-01-08")
+      == CommandResult { stdout: washed_text, stderr: b_is_damaged }
     expect read_file_bytes("tag") == bytes_of(washed_hex)
+  })
+}
+
+test "a damaged record is only warned of until it has been replaced" with scenarios {
+  with_tool(() => {
+    write_file("tag", bytes_of(linen_header_hex + "28002a266712412731" + "29006b266a5052180b"))
+    expect run_command("update tag --date 2027-01-06") == CommandResult {
+      stdout: "item: 4C494E454E30303F\nwashes: 43\ndate: 2027-01-06\n"
+        + "record A: spare, sequence 40\nrecord B: trusted, sequence 41\n",
+      stderr: b_is_damaged,
+    }
+
+    expect run_command("update tag --date 2027-01-06") == CommandResult {
+      stdout: "item: 4C494E454E30303F\nwashes: 44\ndate: 2027-01-06\n"
+        + "record A: trusted, sequence 42\nrecord B: spare, sequence 41\n",
+    }
+  })
+}
+
+test "a worn tag that loses every wash gets a warning each time" with scenarios {
+  with_tool(() => {
+    write_file("tag", tag.create(1, 40, 9867))
+    for wash in 0..30 {
+      outcome = run_command("update tag --date 2027-01-06")
+      expect outcome.exit_code == 0 and state_in(outcome.stdout) == "washes: 41, date: 2027-01-06"
+      expect outcome.stderr == if wash == 0 { "" } else { b_is_damaged }
+
+      var bytes = read_file_bytes("tag") else panic("the file is gone")
+      bytes[25] ^= 1
+      write_file("tag", bytes)
+    }
+  })
+}
+
+test "the update after an interrupted one warns of its unfinished record" with scenarios {
+  with_tool(() => {
+    machine = scenarios.main_host()
+    machine.set_disk_fault(:error_after(5))
+    expect run_command("update tag --date 2027-01-09").exit_code == 3
+    machine.set_disk_fault(:ok)
+
+    retry = run_command("update tag --date 2027-01-09")
+    expect retry.exit_code == 0 and retry.stderr == a_is_unfinished
+  })
+}
+
+test "an update never warns of a record that another is still writing" with scenarios {
+  operation = each(1..=past_last_operation)
+  with_tool(() => {
+    (first, second) = sim.pause_at_file_operation(
+      operation,
+      500ms,  // After a long wait, the library says that it's waiting for the lock.
+      () => run_command("update tag --date 2027-01-09"),
+      _ => run_command("update tag --date 2027-01-09"),
+    )
+
+    expect first.exit_code == 0 and first.stderr == ""
+    if second is some(other) { expect other.exit_code == 0 and other.stderr == "" }
   })
 }
 

@@ -102,3 +102,10 @@ pub fn trusted(image: Image) -> Trusted? {
     else => none
   }
 }
+
+// The records are as `create` leaves them.
+pub fn is_new(image: Image) -> Bool {
+  reading(image, :a) is :intact(first)
+    and first.sequence == 0
+    and image[Slot.b.start..].all(byte => byte == record.unfinished_mark)
+}

@@ -4,6 +4,7 @@ must not panic
 import io
 import ./tag { Image, Problem, image_size }
 import ./update
+import ./warning
 
 // The plan was begun, and there's no telling whether the file has the wash.
 pub data Interrupted { cause: io.Error }
@@ -33,7 +34,7 @@ pub fn read(path: Path) -> Image {
   read_image(io.open(path))
 }
 
-// Adds one wash in place, as on a real tag, and returns the new image.
+// Prints any warnings, adds one wash in place, as on a real tag, and returns the new image.
 pub fn add_wash(path: Path, day: u16) -> Image {
   // One file is opened, and it's read under a lock that's never given back early.
   claim never uses files except [
@@ -115,6 +116,9 @@ pub fn add_wash(path: Path, day: u16) -> Image {
   confirm_named(file, path)
   image = read_image(file)
   writes = update.plan(image, day)
+
+  // Under the lock, an unfinished record can't be the work of an update that's still running.
+  for due in warning.for_wash(image) { warning.print(due) }
 
   // An earlier run may have left the trusted record unsaved, and it has to reach the disk before
   // the other one is given up. If that run's sync failed, another sync won't save it unless its
