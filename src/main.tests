@@ -35,6 +35,10 @@ fn with_tool(settings: [Str] = [], scene: fn()) {
   )
 }
 
+fn date_warning(date: Str, last_date: Str) -> Text {
+  "linentag: warning: {date} is before the tag's last date, {last_date}\n"
+}
+
 fn refusal(exit_code: Int, message: Str) -> CommandResult {
   CommandResult { exit_code, stderr: "linentag: {message}\n" }
 }
@@ -276,6 +280,82 @@ test "an update never warns of a record that another is still writing" with scen
 
     expect first.exit_code == 0 and first.stderr == ""
     if second is some(other) { expect other.exit_code == 0 and other.stderr == "" }
+  })
+}
+
+test "a mistyped year is warned of at the next wash, and only then" with scenarios {
+  with_tool(() => {
+    expect run_command("create new --item E004015012345678 --washes 40 --date 2027-01-06")
+      == CommandResult { stdout: created_text.replace("washes: 0", "washes: 40") }
+
+    expect run_command("update new --date 2127-01-08") == CommandResult {
+      stdout: "item: E004015012345678\nwashes: 41\ndate: 2127-01-08\n"
+        + "record A: spare, sequence 0\nrecord B: trusted, sequence 1\n",
+    }
+
+    expect run_command("update new --date 2027-01-09") == CommandResult {
+      stdout: "item: E004015012345678\nwashes: 42\ndate: 2027-01-09\n"
+        + "record A: trusted, sequence 2\nrecord B: spare, sequence 1\n",
+      stderr: "linentag: warning: 2027-01-09 is before the tag's last date, 2127-01-08\n",
+    }
+
+    expect run_command("update new --date 2027-01-09").stderr == ""
+  })
+}
+
+test "today's date is warned of too, if it's before the tag's last" with scenarios {
+  with_tool(["TZ=UTC"], () => {
+    expect run_command("update tag --date 2027-03-02").stderr == ""
+    outcome = run_command("update tag")
+    expect outcome.exit_code == 0 and outcome.stderr == date_warning("2027-03-01", "2027-03-02")
+  })
+}
+
+test "the record's warning comes before the date's" with scenarios {
+  with_tool(() => {
+    write_file("tag", bytes_of(linen_header_hex + "08007d266c5d3b6448" + "07003c2667497b4026"))
+    expect run_command("update tag --date 2026-01-06") == CommandResult {
+      stdout: "item: 4C494E454E30303F\nwashes: 61\ndate: 2026-01-06\n"
+        + "record A: trusted, sequence 8\nrecord B: spare, sequence 7\n",
+      stderr: b_is_damaged.replace("B", "A") + date_warning("2026-01-06", "2026-12-01"),
+    }
+  })
+}
+
+test "an interrupted update has given its warnings, ahead of its error" with scenarios {
+  good_syncs = each(0..=10)
+  with_tool(() => {
+    write_file("tag", damaged_at([25]))
+    scenarios.main_host().set_disk_fault(:error_after(good_syncs))
+    outcome = run_command("update tag --date 2027-01-05")
+    expect outcome.exit_code == if good_syncs == 0 { 2 } else { 3 }
+    expect outcome.stderr.starts_with(
+      b_is_damaged + date_warning("2027-01-05", "2027-01-06") + "linentag: \"tag\": "
+    )
+  })
+}
+
+test "a refused update gives no warning" with scenarios {
+  with_tool(() => {
+    var full = tag.create(1, 65_535, 9867)
+    full[23] = 0
+    for (bytes, message) in [
+      (bytes_of(linen_header_hex + "08007d266c5d3b6448" + "07007c2667497b4026"), no_record),
+      (
+        bytes_of("4c014c494e454e30307f4c171166" + "08003d266c5d3b6448" + "07003c2667497b4026"),
+        "the item's identity is damaged",
+      ),
+      (copy full[..], "the wash count is already 65535, the most that a tag can hold"),
+    ] {
+      write_file("tag", bytes)
+      for date in ["2026-01-06", "2027-01-06"] {
+        expect run_command("update tag --date {date}") == refusal(1, message)
+      }
+    }
+
+    write_file("tag", damaged_at([25]))
+    expect run_command("update tag --date 1999-12-31")
+      == refusal(2, "a tag can only hold a date from 2000-01-01 to 2179-06-06")
   })
 }
 
