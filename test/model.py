@@ -1,5 +1,6 @@
 #!/usr/bin/env python3
-# Compares the built program, $PROGRAM, with a second implementation written from FORMAT.md.
+# Compares the built program, $PROGRAM, with a second implementation written from FORMAT.md
+# and from README.md's rules for warnings.
 import datetime
 import os
 import random
@@ -9,6 +10,7 @@ import struct
 import subprocess
 import zlib
 from pathlib import Path
+from subprocess import DEVNULL, PIPE
 
 PROGRAM = os.environ["PROGRAM"]
 TAG = Path("model.tag")
@@ -40,6 +42,21 @@ def trusted(image):
     return a or b
 
 
+def warnings(image, day):
+    """Returns what an update of this image prints to standard error, if it isn't refused."""
+    sequence, _, last_day = trusted(image)
+    lines = []
+    for letter, raw in [("A", image[14:23]), ("B", image[23:32])]:
+        if raw[0] != 0xFF:
+            if raw != with_checksum(raw[:5]):
+                lines.append(f"record {letter} is damaged, so the count may be short")
+        elif (letter, raw, sequence) != ("B", b"\xff" * 9, 0):
+            lines.append(f"record {letter} is blank or unfinished, so the count may be short")
+    if day < last_day:
+        lines.append(f"{date(day)} is before the tag's last date, {date(last_day)}")
+    return "".join(f"linentag: warning: {line}\n" for line in lines)
+
+
 def run(*arguments, **options):
     return subprocess.run([PROGRAM, *arguments], capture_output=True, text=True, **options)
 
@@ -52,12 +69,24 @@ def check_decode():
     assert (outcome.returncode, shown) == (0 if expected else 1, lines), (TAG.read_bytes(), outcome)
 
 
+def check_update(day):
+    image = TAG.read_bytes()
+    before = trusted(image)
+    outcome = run("update", TAG, "--date", date(day))
+    if before and before[1] < 65535:
+        assert (outcome.returncode, outcome.stderr) == (0, warnings(image, day)), (image, outcome)
+        assert trusted(TAG.read_bytes()) == ((before[0] + 1) % 255, before[1] + 1, day), image
+    else:
+        assert outcome.returncode == 1 and "warning" not in outcome.stderr, (image, outcome)
+        assert TAG.read_bytes() == image
+
+
 def test_washes_past_the_wrap():
     run("create", TAG, "--item", "E004015012345678", "--date", date(0), check=True)
     slots = [record(0, 0, 0), b"\xff" * 9]
     for wash in range(1, 260):
         assert TAG.read_bytes() == HEADER + b"".join(slots), wash
-        run("update", TAG, "--date", date(wash * 250), check=True)
+        assert run("update", TAG, "--date", date(wash * 250), check=True).stderr == ""
         slots[wash % 2] = record(wash % 255, wash, wash * 250)
     check_decode()
 
@@ -72,6 +101,7 @@ def test_damaged_images():
             image[rng.randrange(14, 32)] = rng.randrange(256)
         TAG.write_bytes(image)
         check_decode()
+        check_update(32768)
 
 
 def test_real_writes_cut_at_each_byte():
@@ -92,19 +122,38 @@ def test_real_writes_cut_at_each_byte():
             assert trusted(TAG.read_bytes()) == (254, 500, 9000)
             check_decode()
 
-            run("update", TAG, "--date", date(9867), check=True)
+            check_update(9867)
             assert trusted(TAG.read_bytes()) == (0, 501, 9867)
 
 
 def test_updates_at_once():
     TAG.write_bytes(HEADER + record(250, 0, 0) + record(249, 0, 0))
     command = [PROGRAM, "update", TAG, "--date", date(1)]
-    updates = [subprocess.Popen(command, stdout=subprocess.DEVNULL) for _ in range(12)]
+    updates = [subprocess.Popen(command, stdout=DEVNULL, stderr=PIPE) for _ in range(12)]
+    assert [update.communicate()[1].count(b"warning") for update in updates] == [0] * 12
     assert [update.wait() for update in updates] == [0] * 12
     assert trusted(TAG.read_bytes()) == (7, 12, 1)
+
+
+def test_warnings_that_cannot_be_printed():
+    reader, broken_pipe = os.pipe()
+    os.close(reader)
+    current = record(7, 40, 9000)
+    for options in [
+        {"stderr": broken_pipe},
+        {"stderr": os.open("/dev/full", os.O_WRONLY)},
+        {"stderr": os.open("/dev/null", os.O_RDONLY)},
+        # If the tag's file were given the free descriptor, the warnings would land in it.
+        {"preexec_fn": lambda: os.close(2)},
+    ]:
+        TAG.write_bytes(HEADER + current + bytes(9))
+        outcome = subprocess.run([PROGRAM, "update", TAG, "--date", date(1)], stdout=PIPE, **options)
+        assert (outcome.returncode, outcome.stdout.decode()) == (0, run("decode", TAG).stdout), options
+        assert TAG.read_bytes() == HEADER + current + record(8, 41, 1), options
 
 
 test_washes_past_the_wrap()
 test_damaged_images()
 test_real_writes_cut_at_each_byte()
 test_updates_at_once()
+test_warnings_that_cannot_be_printed()
