@@ -118,7 +118,14 @@ pub fn add_wash(path: Path, day: u16) -> Image {
   writes = update.plan(image, day)
 
   // Under the lock, an unfinished record can't be the work of an update that's still running.
-  for due in warning.for_wash(image, day) { warning.print(due) }
+  warnings = warning.for_wash(image, day)
+  for due in warnings { warning.print(due) }
+
+  // Printing waits for a slow reader, and the file may have been changed in that time.
+  if not warnings.is_empty() {
+    confirm_named(file, path)
+    confirm_holds(file, image)
+  }
 
   // An earlier run may have left the trusted record unsaved, and it has to reach the disk before
   // the other one is given up. If that run's sync failed, another sync won't save it unless its

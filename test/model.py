@@ -2,12 +2,15 @@
 # Compares the built program, $PROGRAM, with a second implementation written from FORMAT.md
 # and from README.md's rules for warnings.
 import datetime
+import fcntl
 import os
 import random
 import resource
 import signal
 import struct
 import subprocess
+import termios
+import time
 import zlib
 from pathlib import Path
 from subprocess import DEVNULL, PIPE
@@ -152,8 +155,34 @@ def test_warnings_that_cannot_be_printed():
         assert TAG.read_bytes() == HEADER + current + record(8, 41, 1), options
 
 
+def test_file_overwritten_while_a_warning_waits():
+    image = HEADER + record(7, 40, 9000) + bytes(9)
+    other = HEADER + bytes(9) + record(3, 200, 9000)
+    TAG.write_bytes(image)
+
+    # The pipe has room for the first warning, and the second has to wait.
+    reader, writer = os.pipe()
+    capacity = fcntl.fcntl(writer, fcntl.F_GETPIPE_SZ)
+    os.write(writer, bytes(capacity - warnings(image, 1).index("\n") - 1))
+    update = subprocess.Popen([PROGRAM, "update", TAG, "--date", date(1)], stderr=writer)
+    os.close(writer)
+    deadline = time.monotonic() + 30
+    while struct.unpack("i", fcntl.ioctl(reader, termios.FIONREAD, bytes(4)))[0] < capacity:
+        assert time.monotonic() < deadline, "the first warning never came"
+        time.sleep(0.01)
+
+    assert TAG.read_bytes() == image
+    TAG.write_bytes(other)
+    with open(reader) as pipe:
+        printed = pipe.read().lstrip("\0")
+    assert printed == warnings(image, 1) + f'linentag: "{TAG}": it has changed since it was read\n'
+    assert update.wait() == 2
+    assert TAG.read_bytes() == other
+
+
 test_washes_past_the_wrap()
 test_damaged_images()
 test_real_writes_cut_at_each_byte()
 test_updates_at_once()
 test_warnings_that_cannot_be_printed()
+test_file_overwritten_while_a_warning_waits()
