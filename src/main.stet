@@ -9,9 +9,13 @@ import ./days
 import ./report
 import ./tag { Image, Problem }
 import ./tag_file
+import ./warning
 
 // A file can only be changed in these two ways, so their claims cover the whole program.
 claim never uses files except [files.read, tag_file.create, tag_file.add_wash]
+
+// Only an update gives warnings.
+claim never uses warning.print except [tag_file.add_wash]
 
 // Creates, decodes and updates files that hold a linen tag's 32 bytes.
 type Command =

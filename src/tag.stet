@@ -105,6 +105,12 @@ pub fn trusted(image: Image) -> Trusted? {
 
 // The records are as `create` leaves them.
 pub fn is_new(image: Image) -> Bool {
+  claim result
+    == (trusted(image) is some(current)
+      and current.slot == :a
+      and current.record.sequence == 0
+      and every at in 23..32 { image[at] == 0xff })
+
   reading(image, :a) is :intact(first)
     and first.sequence == 0
     and image[Slot.b.start..].all(byte => byte == record.unfinished_mark)

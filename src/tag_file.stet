@@ -2,7 +2,7 @@
 must not panic
 
 import io
-import ./tag { Image, Problem, image_size }
+import ./tag { Image, Problem, Slot, image_size }
 import ./update
 import ./warning
 
@@ -107,6 +107,30 @@ pub fn add_wash(path: Path, day: u16) -> Image {
     last update.plan(original, _) returned _ and update.adds_one_wash(original, result, day)
   }
 
+  // The warnings for the planned wash all come before the first write, and there are no others.
+  claim before io.File.write_at(_, _, _) {
+    last update.plan(original, _) returned _
+      and warning.print.calls.size == warning.for_wash(original, day).size
+  }
+
+  claim before warning.print(due) {
+    last update.plan(original, _) returned _
+      and warning.for_wash(original, day).get(warning.print.calls.size) == due
+      and io.File.write_at never called
+  }
+
+  claim never uses Stderr except [warning.print]
+
+  // Whatever the warnings' rules say, no byte of a bad record is written over in silence.
+  claim before io.File.write_at(_, at, _) {
+    slot = if at < 23 { Slot.a } else { Slot.b }
+    last update.plan(original, _) returned _
+      and (tag.reading(original, slot) is :intact(_)
+        or tag.is_new(original)
+        or warning.print(:damaged(slot)) returned _
+        or warning.print(:unfinished(slot)) returned _)
+  }
+
   // It only gives up for a reason, and it's interrupted exactly when the plan was begun.
   claim fails == has_failed_step()
   claim if fails { (fails Interrupted(_)) == (io.File.write_at.calls.size > 1) }
@@ -139,6 +163,7 @@ pub fn add_wash(path: Path, day: u16) -> Image {
     invariant io.File.write_at.calls.size == 1 + step
     invariant written == update.apply(image, writes[..step])
     invariant is_seen_to_hold(written)
+    invariant is_seen_at(path)
     invariant not has_failed_step()
 
     written = update.apply(image, writes[..step + 1])
@@ -197,21 +222,23 @@ spec fn is_synced() -> Bool {
     and after io.File.write_at(_, _, _) returned _ { io.File.sync returned _ }
 }
 
-// The file has been read since its last sync, and this is what it held.
+// The file has been read since its last sync or warning, and this is what it held.
 spec fn is_seen_to_hold(image: Image) -> Bool {
   last read_image returned found
     and found == image
-    and after io.File.sync returned _ { read_image returned _ }
+    and (after io.File.sync returned _ { read_image returned _ })
+    and after warning.print returned _ { read_image returned _ }
 }
 
-// The path has been looked up since the lock was taken and since the last sync, and it led to the
-// open file.
+// The path has been looked up since the lock was taken and since the last sync or warning, and it
+// led to the open file.
 spec fn is_seen_at(path: Path) -> Bool {
   last io.stat(path) returned some(named)
     and last io.File.stat returned opened
     and named.is_same_file(opened)
     and (after io.File.lock returned _ { io.stat(path) returned _ })
-    and after io.File.sync returned _ { io.stat(path) returned _ }
+    and (after io.File.sync returned _ { io.stat(path) returned _ })
+    and after warning.print returned _ { io.stat(path) returned _ }
 }
 
 fn read_image(file: io.File) -> Image {

@@ -4,11 +4,18 @@ must not panic
 import io
 import ./days
 import ./tag { Image, Slot }
+import ./update
 
 pub type Warning = damaged(Slot) | unfinished(Slot) | earlier_date(day: u16, last_day: u16)
 
 // Returns the warnings for a wash of this tag on this day, in the order that they're printed.
 pub fn for_wash(image: Image, day: u16) -> List<Warning> {
+  claim if tag.trusted(image) is some(trusted) {
+    result
+      == due_for_record(image, if trusted.slot == :a { :b } else { :a })
+        + due_for_date(day, trusted.record.day)
+  }
+
   current = tag.trusted(image) else return []
   spare = current.slot.other()
   var warnings: List<Warning> = match tag.reading(image, spare) {
@@ -23,6 +30,9 @@ pub fn for_wash(image: Image, day: u16) -> List<Warning> {
 
 // A line that can't be printed is dropped, since that mustn't cost the tag its wash.
 pub fn print(warning: Warning) {
+  claim io.print_error.calls.size == 1
+  claim before io.print_error(line) { is_line_for(line, warning) }
+
   message = match warning {
     :damaged(slot) => "record {slot.label} is damaged, so the count may be short"
     :unfinished(slot) => "record {slot.label} is blank or unfinished, so the count may be short"
@@ -31,4 +41,43 @@ pub fn print(warning: Warning) {
   }
 
   io.print_error("linentag: warning: {message}")
+}
+
+spec fn due_for_record(image: Image, spare: Slot) -> [Warning] {
+  if tag.reading(image, spare) == :damaged {
+    [:damaged(spare)]
+  } else if tag.reading(image, spare) == :unfinished and not tag.is_new(image) {
+    [:unfinished(spare)]
+  } else {
+    []
+  }
+}
+
+spec fn due_for_date(day: u16, last_day: u16) -> [Warning] {
+  if days.to_date(day) < days.to_date(last_day) { [:earlier_date(day, last_day)] } else { [] }
+}
+
+spec fn is_line_for(line: Str, warning: Warning) -> Bool {
+  match warning {
+    :damaged(:a) => line == "linentag: warning: record A is damaged, so the count may be short"
+    :damaged(:b) => line == "linentag: warning: record B is damaged, so the count may be short"
+    :unfinished(:a) =>
+      line == "linentag: warning: record A is blank or unfinished, so the count may be short"
+    :unfinished(:b) =>
+      line == "linentag: warning: record B is blank or unfinished, so the count may be short"
+    :earlier_date(day, last_day) => line
+      == "linentag: warning: {days.to_date(day)} is before the tag's last date, "
+        + "{days.to_date(last_day)}"
+  }
+}
+
+// These two cover a healthy tag's whole life: its first wash, and each one after that.
+pub proof fn first_wash_is_quiet(identity: u64, washes: u16, day: u16, next_day: u16) {
+  claim if day <= next_day { for_wash(tag.create(identity, washes, day), next_day) == [] }
+}
+
+pub proof fn later_wash_is_quiet(image: Image, day: u16, next_day: u16) {
+  claim if day <= next_day and update.plan(image, day) returns writes {
+    for_wash(update.apply(image, writes), next_day) == []
+  }
 }
