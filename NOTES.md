@@ -19,12 +19,8 @@ None.
 
 ## Other rules
 - FORMAT.md gives the layout, and the rules for reading and updating it.
-- An update warns if the record to be written over isn't intact, unless the tag is new: record A is
-  trusted with sequence 0, and all nine bytes of record B are `FF`. It then warns if the wash's date
-  is before the trusted record's. It still records the wash.
-- Each warning is one line on standard error, printed before the new record is begun. An update
-  that's refused gives none. One that can't be printed stops nothing, and doesn't change the exit code.
-- Two updates at once never warn of each other's half-written record.
+- An update waits, holding the file's lock, while a warning's reader is stalled, as a paused terminal
+  or a full pipe is. One that has waited 10 seconds for the lock says so on standard error.
 - A tag whose identity is damaged is refused, even if a record is intact.
 - An update waits for any other update of the same file. Decoding doesn't wait.
 - An update stops if it finds that another program has changed, moved or replaced the file. It exits
