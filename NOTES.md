@@ -20,7 +20,8 @@ None.
 ## Other rules
 - FORMAT.md gives the layout, and the rules for reading and updating it.
 - An update waits, holding the file's lock, while a warning's reader is stalled, as a paused terminal
-  or a full pipe is. One that has waited 10 seconds for the lock says so on standard error.
+  or a full pipe is.
+- An update that has waited 10 seconds for the lock says so on standard error.
 - A tag whose identity is damaged is refused, even if a record is intact.
 - An update waits for any other update of the same file. Decoding doesn't wait.
 - An update stops if it finds that another program has changed, moved or replaced the file. It exits

@@ -76,7 +76,8 @@ Of the commands, once their arguments have been read:
   file holds anything but what it expects, or no longer has that name.
 - Before it writes anything, `update` gives exactly the warnings above for the image that it read
   under the lock, in that order and those words. So it never writes over a damaged or unfinished
-  record without one, apart from a new tag's. It then looks at the file again, and the plan is the same.
+  record without one, apart from a new tag's. After a warning it checks the file again before it
+  writes.
 - `create`, `decode` and an update that's refused before it has a plan give none of these warnings.
 - `update` exits with 0 or 4 only when the whole plan has been written, synced and read back. If it
   fails, it exits with 3 exactly when it had begun the plan.
@@ -107,8 +108,8 @@ the trusted one again. Its value is the same, and the update then stops.
   a failed sync. These run on a simulated disk, and test/model.py cuts real writes short.
 - That updates at once all count, that a decode during one shows the old state or the new, and that
   `create` never overwrites a file.
-- That updates at once never warn of each other's half-written record, and that a closed, full or
-  broken standard error changes neither the tag nor the exit code.
+- That updates at once never warn of each other's half-written record, and that a warning which
+  can't be printed changes neither the tag nor the exit code.
 - How arguments are read, including `--item`'s hex digits, and that a command with no `--date`
   isn't refused without cause.
 - The error messages, and which refusals exit with 1 and which with 2.
