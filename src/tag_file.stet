@@ -151,6 +151,9 @@ pub fn add_wash(path: Path, day: u16) -> Image {
     confirm_holds(file, image)
   }
 
+  // Saying this here makes the loop's proof quicker.
+  prove not has_failed_step()
+
   // An earlier run may have left the trusted record unsaved, and it has to reach the disk before
   // the other one is given up. If that run's sync failed, another sync won't save it unless its
   // block is written again, so this rewrites a byte of the spare record as it is. The system may
