@@ -11,8 +11,8 @@ import ./tag { Image, Problem }
 import ./tag_file
 import ./warning
 
-// A file can only be changed in these two ways, so their claims cover the whole program.
-claim never uses files except [files.read, tag_file.create, tag_file.add_wash]
+// A file can only be changed in these ways, so their claims cover the whole program.
+claim never uses files except [files.read, tag_file.create, tag_file.lock, tag_file.add_wash]
 
 // Only an update gives warnings.
 claim never uses warning.print except [tag_file.add_wash]
@@ -89,11 +89,14 @@ fn run(command: Command) {
     tag_file.read(file.path()) called and tag_file.read.calls.size == 1
   }
 
-  // Update adds one wash to the file that was named, unless it has no day to record.
-  claim if command is :update(_, _) { tag_file.add_wash called or day_to_record failed _ }
-  claim before tag_file.add_wash(path, day) {
+  // Update adds one wash to the file that was named, unless it has no day or no image.
+  claim if command is :update(_, _) {
+    tag_file.add_wash called or day_to_record failed _ or tag_file.lock failed _
+  }
+
+  claim before tag_file.add_wash(locked, day) {
     command is :update(file, options)
-      and path == file.path()
+      and locked.path == file.path()
       and last day_to_record(options.date) returned chosen
       and day == chosen
       and tag_file.add_wash never called
@@ -114,7 +117,10 @@ fn run(command: Command) {
 
       show(image)
     }
-    :update(file, options) => show(tag_file.add_wash(file.path(), day_to_record(options.date)))
+    :update(file, options) => {
+      day = day_to_record(options.date)
+      show(tag_file.add_wash(tag_file.lock(file.path()), day))
+    }
   }
 }
 
@@ -136,9 +142,12 @@ spec fn shows(image: Image, exit_code: u8, usual_code: u8) -> Bool {
 spec fn refusal_code() -> u8? {
   if tag_file.add_wash failed tag_file.Interrupted(_) {
     3
-  } else if tag_file.read failed Problem(_) or tag_file.add_wash failed Problem(_) {
+  } else if tag_file.read failed Problem(_)
+      or tag_file.lock failed Problem(_)
+      or tag_file.add_wash failed Problem(_) {
     1
   } else if tag_file.read failed _
+      or tag_file.lock failed _
       or tag_file.add_wash failed _
       or tag_file.create failed _
       or parse_item failed _

@@ -55,7 +55,7 @@ fn state_in(output: Str) -> Text {
   output.lines().filter(line => line.starts_with("washes") or line.starts_with("date")).join(", ")
 }
 
-const past_last_operation = 100
+const past_last_operation = 110
 
 // Runs an update, and lets another program act just before one of its file operations. The second
 // result is false if the update had ended by then.
@@ -554,9 +554,9 @@ test "an update stops if the record that it trusted turns out not to have been s
     expect run_command("update tag --date 2027-01-09").exit_code == 3
     machine.set_disk_fault(:ok)
 
-    // The system drops the unsaved record after this update has read it.
+    // The system drops the unsaved record after both of the reads that come before the first write.
     retry = simulate(
-      replay: "cache_dropped(lost_bytes, 2)",
+      replay: "cache_dropped(lost_bytes, 4)",
       () => run_command("update tag --date 2027-01-10"),
     )
     expect retry == refusal(2, "\"tag\": it has changed since it was read")

@@ -9,6 +9,9 @@ import ./warning
 // The plan was begun, and there's no telling whether the file has the wash.
 pub data Interrupted { cause: io.Error }
 
+// A tag's file and the image that was read from it. Other updates wait until this is dropped.
+pub type Locked { file: io.File, pub readonly path: Path, pub readonly image: Image }
+
 // Fails if the name is taken, so that no tag's history is overwritten.
 pub fn create(path: Path, image: Image) {
   claim never uses files except [io.save_new]
@@ -34,30 +37,41 @@ pub fn read(path: Path) -> Image {
   read_image(io.open(path))
 }
 
-// Prints any warnings, adds one wash in place, as on a real tag, and returns the new image.
-pub fn add_wash(path: Path, day: u16) -> Image {
+// Opens the file for an update, waits for its lock and reads it.
+pub fn lock(path: Path) -> Locked {
   // One file is opened, and it's read under a lock that's never given back early.
-  claim never uses files except [
-    io.open_to_write,
-    io.File.lock,
-    io.stat,
-    io.File.stat,
-    read_image,
-    io.File.write_at,
-    io.File.sync,
-  ]
+  claim never uses files except [io.open_to_write, io.File.lock, io.stat, io.File.stat, read_image]
 
   claim io.open_to_write.calls.size <= 1 and io.File.lock.calls.size <= 1
   claim before io.open_to_write(opened, creates) { opened == path and not creates }
   claim before io.File.lock(_, _, is_shared) { not is_shared }
   claim before read_image(_) { io.File.lock returned _ }
+  claim if succeeds {
+    result.path == path and last read_image returned found and found == result.image
+  }
+
+  // It only gives up for a reason.
+  claim fails
+    == (io.open_to_write failed _
+      or io.File.lock failed _
+      or confirm_named failed _
+      or read_image failed _)
+
+  file = io.open_to_write(path, create: false)
+  file.lock()
+  confirm_named(file, path)
+  image = read_image(file)
+  Locked { file, path, image }
+}
+
+// Prints any warnings, adds one wash in place, as on a real tag, and returns the new image.
+pub fn add_wash(take locked: Locked, day: u16) -> Image {
+  // No other file is opened, and the lock isn't given back early.
+  claim never uses files except [io.stat, io.File.stat, read_image, io.File.write_at, io.File.sync]
 
   // There's one plan, for the image that was read and the day that was given.
   claim before update.plan(planned, planned_day) {
-    last read_image returned found
-      and found == planned
-      and planned_day == day
-      and update.plan never called
+    planned == locked.image and planned_day == day and update.plan never called
   }
 
   // The first write changes nothing. The rest are the plan's, in its order, so a run that stops has
@@ -93,8 +107,8 @@ pub fn add_wash(path: Path, day: u16) -> Image {
   }
 
   // The path still leads to the open file before each write, and after the last.
-  claim before io.File.write_at(_, _, _) { is_seen_at(path) }
-  claim if succeeds { is_seen_at(path) }
+  claim before io.File.write_at(_, _, _) { is_seen_at(locked.path) }
+  claim if succeeds { is_seen_at(locked.path) }
 
   // Whatever the plan says, no write lands on the identity or the trusted record.
   claim before io.File.write_at(_, at, _) {
@@ -135,21 +149,15 @@ pub fn add_wash(path: Path, day: u16) -> Image {
   claim fails == has_failed_step()
   claim if fails { (fails Interrupted(_)) == (io.File.write_at.calls.size > 1) }
 
-  file = io.open_to_write(path, create: false)
-  file.lock()
-  confirm_named(file, path)
-  image = read_image(file)
+  Locked { file, path, image } = locked
   writes = update.plan(image, day)
 
   // Under the lock, an unfinished record can't be the work of an update that's still running.
-  warnings = warning.for_wash(image, day)
-  for due in warnings { warning.print(due) }
+  for due in warning.for_wash(image, day) { warning.print(due) }
 
-  // Printing waits for a slow reader, and the file may have been changed in that time.
-  if not warnings.is_empty() {
-    confirm_named(file, path)
-    confirm_holds(file, image)
-  }
+  // The file may have been changed since it was read, above all if a warning waited for its reader.
+  confirm_named(file, path)
+  confirm_holds(file, image)
 
   // Saying this here makes the loop's proof quicker.
   prove not has_failed_step()
@@ -207,9 +215,7 @@ fn confirm_holds(file: io.File, expected: Image) {
 
 // One of an update's steps has failed.
 spec fn has_failed_step() -> Bool {
-  io.open_to_write failed _
-    or io.File.lock failed _
-    or read_image failed _
+  read_image failed _
     or update.plan failed _
     or confirm_named failed _
     or confirm_holds failed _
@@ -233,13 +239,11 @@ spec fn is_seen_to_hold(image: Image) -> Bool {
     and after warning.print returned _ { read_image returned _ }
 }
 
-// The path has been looked up since the lock was taken and since the last sync or warning, and it
-// led to the open file.
+// The path has been looked up since the last sync or warning, and it led to the open file.
 spec fn is_seen_at(path: Path) -> Bool {
   last io.stat(path) returned some(named)
     and last io.File.stat returned opened
     and named.is_same_file(opened)
-    and (after io.File.lock returned _ { io.stat(path) returned _ })
     and (after io.File.sync returned _ { io.stat(path) returned _ })
     and after warning.print returned _ { io.stat(path) returned _ }
 }
