@@ -6,6 +6,7 @@ import system
 import time { Date }
 import zone
 import ./days
+import ./load
 import ./report
 import ./tag { Image, Problem }
 import ./tag_file
@@ -14,7 +15,7 @@ import ./warning
 // A file can only be changed in these ways, so their claims cover the whole program.
 claim never uses files except [files.read, tag_file.create, tag_file.lock, tag_file.add_wash]
 
-// Only an update gives warnings.
+// Warnings are only given for a wash.
 claim never uses warning.print except [tag_file.add_wash]
 
 // Creates, decodes and updates files that hold a linen tag's 32 bytes.
@@ -22,6 +23,7 @@ type Command =
   | create(file: cli.File, Create)  // make the image for a new tag
   | decode(file: cli.File)          // show the item and its newest intact record
   | update(file: cli.File, Update)  // record one more wash
+  | wash(Wash)                      // record one more wash for each tag in a load
 
 data Create {
   item: Text,       // the item's identity, as 16 hex digits
@@ -33,11 +35,20 @@ data Update {
   date: Date?,  // the date of the wash, instead of today
 }
 
+data Wash {
+  files: Files,
+  date: Date?,  // the date of the load, instead of today
+}
+
+type Files = List<cli.File> where it.size > 0
+
 Command is cli.Cli
 
 Create is cli.Cli {
   item as "--item HEX", washes as "--washes N", date as "--date YYYY-MM-DD"
 }
+
+Wash is cli.Cli { files as "FILE", date as "--date YYYY-MM-DD" }
 
 table BadArgument | message: Str {
   item            | "--item has to be 16 hex digits"
@@ -70,7 +81,8 @@ fn show(image: Image) {
   io.write_stdout(report.describe(image)) catch cause { fail OutputLost { cause } }
 }
 
-fn run(command: Command) {
+// Returns the exit code.
+fn run(command: Command) -> u8 {
   // Create saves a new tag with the values that were given, unless one of them is refused.
   claim if command is :create(_, _) {
     tag_file.create called or parse_item failed _ or day_to_record failed _
@@ -94,12 +106,14 @@ fn run(command: Command) {
     tag_file.add_wash called or day_to_record failed _ or tag_file.lock failed _
   }
 
-  claim before tag_file.add_wash(locked, day) {
-    command is :update(file, options)
-      and locked.path == file.path()
-      and last day_to_record(options.date) returned chosen
-      and day == chosen
-      and tag_file.add_wash never called
+  claim before tag_file.add_wash(locked, day, name) {
+    command is :wash(_)
+      or (command is :update(file, options)
+        and locked.path == file.path()
+        and last day_to_record(options.date) returned chosen
+        and day == chosen
+        and name is none
+        and tag_file.add_wash never called)
   }
 
   match command {
@@ -121,7 +135,10 @@ fn run(command: Command) {
       day = day_to_record(options.date)
       show(tag_file.add_wash(tag_file.lock(file.path()), day))
     }
+    :wash(options) => return load.wash(options.files, day_to_record(options.date))
   }
+
+  0
 }
 
 fn report_error(exit_code: u8, message: Str) -> u8 {
@@ -177,14 +194,18 @@ fn main() -> u8 {
 
   // A create or an update that finished shows the new image.
   claim if last tag_file.create(_, image) returned _ { shows(image, result, 0) }
-  claim if last tag_file.add_wash returned image { shows(image, result, 0) }
+  claim if load.wash never called and last tag_file.add_wash returned image {
+    shows(image, result, 0)
+  }
 
   // Nothing is printed for a command that's refused or interrupted.
-  claim if refusal_code() is some(code) { result == code and io.printed() == [] }
+  claim if load.wash never called and refusal_code() is some(code) {
+    result == code and io.printed() == []
+  }
 
   command = cli.read<Command>("linentag") catch e { return cli.report(e) }
   run(command) catch failure {
-    return match failure {
+    match failure {
       Problem(problem) => report_error(1, problem.message)
       BadArgument(argument) => report_error(2, argument.message)
       zone.UnknownZone(e) => report_error(2, "{e}")
@@ -194,6 +215,4 @@ fn main() -> u8 {
       OutputLost(lost) => report_error(4, "finished, but couldn't print the tag: {lost.cause}")
     }
   }
-
-  0
 }

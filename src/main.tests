@@ -573,3 +573,168 @@ test "an update whose output is lost says that it finished" with scenarios {
     expect run_command("decode tag").stdout.contains("washes: 2\n")
   })
 }
+
+// Loads
+
+const a_hex = linen_header_hex + "0e002d266f57546322" + "0f002e26760c195c0b"
+const b_hex = "4c014c494e454e30304f1c12605a" + "140061267a69597c4e" + "150062267f26151f28"
+const c_hex = "4c014c494e454e30305308133c15" + "1e003f26764c7d2b7e" + "1f0040267b5001511e"
+
+// These are a.tag with a damaged record B, and with both records damaged.
+const worn_hex = linen_header_hex + "0e002d266f57546322" + "0f006e26760c195c0b"
+const dead_hex = linen_header_hex + "0e006d266f57546322" + "0f006e26760c195c0b"
+
+const a_washed = "a.tag: washed, item 4C494E454E30303F, washes 47"
+const b_washed = "b.tag: washed, item 4C494E454E30304F, washes 99"
+
+// The machine starts with three items, which have had 46, 98 and 64 washes.
+fn with_load(scene: fn()) {
+  with_tool(["TZ=UTC"], () => {
+    for (name, hex) in [("a.tag", a_hex), ("b.tag", b_hex), ("c.tag", c_hex)] {
+      write_file(name, bytes_of(hex))
+    }
+
+    scene()
+  })
+}
+
+fn wash(arguments: Str) -> CommandResult { run_command("wash {arguments} --date 2027-01-06") }
+
+fn lines_of(lines: [Str]) -> Text { lines.join("\n") + "\n" }
+
+fn washes_in(name: Str) -> Int {
+  image = tag.parse(read_file_bytes(name) else panic("the file is gone"))
+  current = tag.trusted(image) else panic("neither record is intact")
+  current.record.washes
+}
+
+test "a load updates each file in order, and prints a total" with scenarios {
+  with_load(() => {
+    expect wash("b.tag a.tag") == CommandResult {
+      stdout: lines_of([
+        b_washed,
+        a_washed,
+        "total: 2 washed, 0 already washed, 0 repeated, 0 failed, 0 interrupted",
+      ]),
+    }
+
+    write_file("tag", bytes_of(a_hex))
+    expect run_command("update tag --date 2027-01-06").exit_code == 0
+    expect read_file_bytes("a.tag") == read_file_bytes("tag")
+
+    // A second load on the same day is a second wash.
+    expect wash("a.tag b.tag").exit_code == 0
+    expect ["a.tag", "b.tag", "c.tag"].map(washes_in) == [48, 100, 64]
+  })
+}
+
+test "a load keeps the date that it began on" with scenarios {
+  with_load(() => {
+    (outcome, moved) = sim.pause_at_file_operation(
+      20,
+      1m,
+      () => run_command("wash a.tag b.tag"),
+      _ => scenarios.move_clock(24h),
+    )
+
+    expect outcome.exit_code == 0 and moved is not none
+    expect state_in(run_command("decode a.tag").stdout) == "washes: 47, date: 2027-03-01"
+    expect state_in(run_command("decode b.tag").stdout) == "washes: 99, date: 2027-03-01"
+  })
+}
+
+test "a bad tag is named and left alone, and the load goes on" with scenarios {
+  (bytes, reason) = each(
+    (bytes_of(""), "not a linen tag image: it isn't 32 bytes long"),
+    (bytes_of(washed_hex + "00"), "not a linen tag image: it isn't 32 bytes long"),
+    (damaged_at([1]), "not a version 1 linen tag image: it doesn't begin with 4C 01"),
+    (damaged_at([5]), "the item's identity is damaged"),
+    (bytes_of(dead_hex), no_record),
+    (
+      copy tag.create(1, 65_535, 65_535)[..],
+      "the wash count is already 65535, the most that a tag can hold",
+    ),
+  )
+
+  with_load(() => {
+    write_file("bad", bytes)
+    expect wash("bad missing a.tag") == CommandResult {
+      exit_code: 1,
+      stdout: lines_of([
+        "bad: failed",
+        "missing: failed",
+        a_washed,
+        "total: 1 washed, 0 already washed, 0 repeated, 2 failed, 0 interrupted",
+      ]),
+      stderr: "linentag: bad: {reason}\nlinentag: missing: no such file or folder\n",
+    }
+
+    expect read_file_bytes("bad") == bytes and read_file_bytes("missing") is none
+  })
+}
+
+test "a load's warnings name their file" with scenarios {
+  with_load(() => {
+    write_file("a.tag", bytes_of(worn_hex))
+    outcome = run_command("wash a.tag b.tag --date 2026-12-20")
+    expect outcome.exit_code == 0
+    expect outcome.stderr == lines_of([
+      "linentag: warning: a.tag: record B is damaged, so the count may be short",
+      "linentag: warning: b.tag: 2026-12-20 is before the tag's last date, 2026-12-25",
+    ])
+  })
+}
+
+test "a file is interrupted where an update would exit with 3, and otherwise fails" with scenarios {
+  good_syncs = each(0..=10)
+  with_load(() => {
+    scenarios.main_host().set_disk_fault(:error_after(good_syncs))
+    outcome = wash("a.tag b.tag")
+    (exit_code, first, counts) = if good_syncs == 0 {
+      (1, "a.tag: failed", "2 failed, 0 interrupted")
+    } else {
+      (3, "a.tag: interrupted", "1 failed, 1 interrupted")
+    }
+
+    expect outcome.exit_code == exit_code
+    expect outcome.stdout == lines_of([
+      first,
+      "b.tag: failed",
+      "total: 0 washed, 0 already washed, 0 repeated, {counts}",
+    ])
+    [a_reason, b_reason] = outcome.stderr.lines() else panic("expected a reason for each file")
+    expect a_reason.starts_with("linentag: a.tag: ") and b_reason.starts_with("linentag: b.tag: ")
+    expect read_file_bytes("b.tag") == bytes_of(b_hex)
+  })
+}
+
+test "a load goes on if its output is lost" with scenarios {
+  (first, exit_code) = each(("c.tag", 4), ("missing", 1))
+  with_load(() => {
+    process = scenarios.start_command("wash {first} a.tag b.tag --date 2027-01-06")
+    process.close_output()
+    expect process.wait_for_exit(1m) == exit_code
+    expect process.stderr().count("linentag: finished the load, but couldn't print all of it") == 1
+    expect ["a.tag", "b.tag"].map(washes_in) == [47, 99]
+  })
+}
+
+test "a load with a bad argument prints no line and changes no tag" with scenarios {
+  arguments = each("", "--date 2027-01-06", "a.tag --date 1999-12-31", "a.tag --date 2027-02-29")
+  with_load(() => {
+    outcome = run_command("wash {arguments}")
+    expect outcome.exit_code == 2 and outcome.stdout == "" and outcome.stderr != ""
+    expect read_file_bytes("a.tag") == bytes_of(a_hex)
+  })
+}
+
+test "two loads at once both count, even in opposite orders" with scenarios {
+  with_load(() => {
+    simulate(only: [], () => {
+      loads = ["a.tag b.tag", "b.tag a.tag"].map(files => scenarios.start_command("wash {files}"))
+      for process in loads { expect process.wait_for_exit(1h) == 0 }
+    })
+
+    expect ["a.tag", "b.tag"].map(washes_in) == [48, 100]
+  })
+}

@@ -64,8 +64,9 @@ pub fn lock(path: Path) -> Locked {
   Locked { file, path, image }
 }
 
-// Prints any warnings, adds one wash in place, as on a real tag, and returns the new image.
-pub fn add_wash(take locked: Locked, day: u16) -> Image {
+// Prints any warnings, adds one wash in place, as on a real tag, and returns the new image. The
+// warnings carry the name, if there is one.
+pub fn add_wash(take locked: Locked, day: u16, name: Str? = none) -> Image {
   // No other file is opened, and the lock isn't given back early.
   claim never uses files except [io.stat, io.File.stat, read_image, io.File.write_at, io.File.sync]
 
@@ -127,9 +128,10 @@ pub fn add_wash(take locked: Locked, day: u16) -> Image {
       and warning.print.calls.size == warning.for_wash(original, day).size
   }
 
-  claim before warning.print(due) {
+  claim before warning.print(due, named) {
     last update.plan(original, _) returned _
       and warning.for_wash(original, day).get(warning.print.calls.size) == due
+      and named == name
       and io.File.write_at never called
   }
 
@@ -153,7 +155,7 @@ pub fn add_wash(take locked: Locked, day: u16) -> Image {
   writes = update.plan(image, day)
 
   // Under the lock, an unfinished record can't be the work of an update that's still running.
-  for due in warning.for_wash(image, day) { warning.print(due) }
+  for due in warning.for_wash(image, day) { warning.print(due, name) }
 
   // The file may have been changed since it was read, above all if a warning waited for its reader.
   confirm_named(file, path)

@@ -28,10 +28,11 @@ pub fn for_wash(image: Image, day: u16) -> List<Warning> {
   warnings
 }
 
-// A line that can't be printed is dropped, since that mustn't cost the tag its wash.
-pub fn print(warning: Warning) {
+// A line that can't be printed is dropped, since that mustn't cost the tag its wash. A load gives
+// the file's name.
+pub fn print(warning: Warning, name: Str?) {
   claim io.print_error.calls.size == 1
-  claim before io.print_error(line) { is_line_for(line, warning) }
+  claim before io.print_error(line) { is_line_for(line, warning, name) }
 
   message = match warning {
     :damaged(slot) => "record {slot.label} is damaged, so the count may be short"
@@ -40,7 +41,10 @@ pub fn print(warning: Warning) {
       "{days.to_date(day)} is before the tag's last date, {days.to_date(last_day)}"
   }
 
-  io.print_error("linentag: warning: {message}")
+  match name {
+    some(file) => io.print_error("linentag: warning: {file}: {message}")
+    none => io.print_error("linentag: warning: {message}")
+  }
 }
 
 spec fn due_for_record(image: Image, spare: Slot) -> [Warning] {
@@ -57,17 +61,15 @@ spec fn due_for_date(day: u16, last_day: u16) -> [Warning] {
   if days.to_date(day) < days.to_date(last_day) { [:earlier_date(day, last_day)] } else { [] }
 }
 
-spec fn is_line_for(line: Str, warning: Warning) -> Bool {
+spec fn is_line_for(line: Str, warning: Warning, name: Str?) -> Bool {
+  start = if name is some(file) { "linentag: warning: {file}: " } else { "linentag: warning: " }
   match warning {
-    :damaged(:a) => line == "linentag: warning: record A is damaged, so the count may be short"
-    :damaged(:b) => line == "linentag: warning: record B is damaged, so the count may be short"
-    :unfinished(:a) =>
-      line == "linentag: warning: record A is blank or unfinished, so the count may be short"
-    :unfinished(:b) =>
-      line == "linentag: warning: record B is blank or unfinished, so the count may be short"
-    :earlier_date(day, last_day) => line
-      == "linentag: warning: {days.to_date(day)} is before the tag's last date, "
-        + "{days.to_date(last_day)}"
+    :damaged(:a) => line == start + "record A is damaged, so the count may be short"
+    :damaged(:b) => line == start + "record B is damaged, so the count may be short"
+    :unfinished(:a) => line == start + "record A is blank or unfinished, so the count may be short"
+    :unfinished(:b) => line == start + "record B is blank or unfinished, so the count may be short"
+    :earlier_date(day, last_day) =>
+      line == start + "{days.to_date(day)} is before the tag's last date, {days.to_date(last_day)}"
   }
 }
 
