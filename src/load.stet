@@ -9,10 +9,12 @@ import ./tally { Outcome, Tally }
 // Prints a line for each file and then the total, and returns the exit code.
 pub fn wash(files: [cli.File], day: u16) -> u8 {
   var counts = Tally {}
+  var first_names = Map<u64, Text>()
   var lost: io.Error? = none
   for file in files {
     name = on_one_line(file.text())
-    outcome = wash_file(file.path(), name, day)
+    outcome = wash_file(file.path(), name, day, first_names)
+    if outcome is :washed(item, _) | :interrupted(item) { first_names[item] = name }
     counts.add(outcome)
     print_line(tally.line(name, outcome)) catch e { lost = e }
   }
@@ -25,8 +27,9 @@ pub fn wash(files: [cli.File], day: u16) -> u8 {
   counts.exit_code(lost is not none)
 }
 
-// The file's lock is given back before this returns, so two loads can't wait for each other.
-fn wash_file(path: Path, name: Str, day: u16) -> Outcome {
+// `first_names` has the items that have had their turn, each with its file's name. The file's lock
+// is given back before this returns, so two loads can't wait for each other.
+fn wash_file(path: Path, name: Str, day: u16, first_names: Map<u64, Text>) -> Outcome {
   locked = tag_file.lock(path) catch failure {
     return match failure {
       Problem(problem) => give_up(name, problem.message)
@@ -34,19 +37,23 @@ fn wash_file(path: Path, name: Str, day: u16) -> Outcome {
     }
   }
 
+  if tag.trusted(locked.image) is none { return give_up(name, Problem.no_intact_record.message) }
+  item = tag.item(locked.image)
+  if first_names.get(item) is some(earlier_name) { return :repeat(earlier_name) }
+
   image = tag_file.add_wash(locked, day, name) catch failure {
     return match failure {
       Problem(problem) => give_up(name, problem.message)
       io.Error(e) => give_up(name, "{e.reason}")
       tag_file.Interrupted(e) => {
         print_reason(name, "{e.cause.reason}; decode the tag to see whether the wash was recorded")
-        :interrupted
+        :interrupted(item)
       }
     }
   }
 
   current = tag.trusted(image) else panic("a tag that's just been washed has a trusted record")
-  :washed(tag.item(image), current.record.washes)
+  :washed(item, current.record.washes)
 }
 
 fn give_up(name: Str, reason: Str) -> Outcome {

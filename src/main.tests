@@ -584,6 +584,9 @@ const c_hex = "4c014c494e454e30305308133c15" + "1e003f26764c7d2b7e" + "1f0040267
 const worn_hex = linen_header_hex + "0e002d266f57546322" + "0f006e26760c195c0b"
 const dead_hex = linen_header_hex + "0e006d266f57546322" + "0f006e26760c195c0b"
 
+// This has a.tag's identity, and more washes.
+const copy_hex = linen_header_hex + "1e003f26764c7d2b7e" + "1f0040267b5001511e"
+
 const a_washed = "a.tag: washed, item 4C494E454E30303F, washes 47"
 const b_washed = "b.tag: washed, item 4C494E454E30304F, washes 99"
 
@@ -736,5 +739,66 @@ test "two loads at once both count, even in opposite orders" with scenarios {
     })
 
     expect ["a.tag", "b.tag"].map(washes_in) == [48, 100]
+  })
+}
+
+test "only the first of an item's files that doesn't fail is washed" with scenarios {
+  with_load(() => {
+    for (name, hex) in [("dead.tag", dead_hex), ("worn.tag", worn_hex), ("copy.tag", copy_hex)] {
+      write_file(name, bytes_of(hex))
+    }
+
+    expect wash("dead.tag missing.tag worn.tag copy.tag dead.tag b.tag") == CommandResult {
+      exit_code: 1,
+      stdout: lines_of([
+        "dead.tag: failed",
+        "missing.tag: failed",
+        "worn.tag: washed, item 4C494E454E30303F, washes 46",
+        "copy.tag: repeat of worn.tag",
+        "dead.tag: failed",
+        b_washed,
+        "total: 2 washed, 0 already washed, 1 repeated, 3 failed, 0 interrupted",
+      ]),
+      stderr: lines_of([
+        "linentag: dead.tag: {no_record}",
+        "linentag: missing.tag: no such file or folder",
+        "linentag: warning: worn.tag: record B is damaged, so the count may be short",
+        "linentag: dead.tag: {no_record}",
+      ]),
+    }
+
+    expect read_file_bytes("copy.tag") == bytes_of(copy_hex)
+  })
+}
+
+test "a repeat names the first file, and gets no warning even if it's worn or full" with scenarios {
+  with_load(() => {
+    write_file("worn", bytes_of(worn_hex))
+    write_file("full", tag.create(0x4c49_4e45_4e30_303f, 65_535, 65_535))
+    expect wash("a.tag worn ./a.tag full a.tag") == CommandResult {
+      stdout: lines_of([
+        a_washed,
+        "worn: repeat of a.tag",
+        "./a.tag: repeat of a.tag",
+        "full: repeat of a.tag",
+        "a.tag: repeat of a.tag",
+        "total: 1 washed, 0 already washed, 4 repeated, 0 failed, 0 interrupted",
+      ]),
+    }
+
+    expect washes_in("a.tag") == 47 and read_file_bytes("worn") == bytes_of(worn_hex)
+  })
+}
+
+test "an interrupted file makes a repeat, and one whose disk failed sooner doesn't" with scenarios {
+  (good_syncs, first, second) = each(
+    (0, "failed", "failed"),
+    (1, "interrupted", "repeat of a.tag"),
+    (10, "interrupted", "repeat of a.tag"),
+  )
+
+  with_load(() => {
+    scenarios.main_host().set_disk_fault(:error_after(good_syncs))
+    expect wash("a.tag a.tag").stdout.starts_with("a.tag: {first}\na.tag: {second}\n")
   })
 }

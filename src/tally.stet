@@ -1,6 +1,10 @@
 // What became of each file in a load: its line, the total and the exit code.
 
-pub type Outcome = washed(item: u64, washes: u16) | failed | interrupted
+pub type Outcome =
+  | washed(item: u64, washes: u16)
+  | repeat(earlier_name: Text)
+  | failed
+  | interrupted(item: u64)
 
 pub data Tally {
   washed: Int = 0,
@@ -13,16 +17,18 @@ pub data Tally {
 pub fn line(name: Str, outcome: Outcome) -> Text {
   match outcome {
     :washed(item, washes) => "{name}: washed, item {item.hex(16).upper_ascii()}, washes {washes}"
+    :repeat(earlier_name) => "{name}: repeat of {earlier_name}"
     :failed => "{name}: failed"
-    :interrupted => "{name}: interrupted"
+    :interrupted(_) => "{name}: interrupted"
   }
 }
 
 pub fn Tally.add(edit self, outcome: Outcome) {
   match outcome {
     :washed(_, _) => @washed += 1
+    :repeat(_) => @repeated += 1
     :failed => @failed += 1
-    :interrupted => @interrupted += 1
+    :interrupted(_) => @interrupted += 1
   }
 }
 
