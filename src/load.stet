@@ -7,14 +7,17 @@ import ./tag_file
 import ./tally { Outcome, Tally }
 
 // Prints a line for each file and then the total, and returns the exit code.
-pub fn wash(files: [cli.File], day: u16) -> u8 {
+pub fn wash(files: [cli.File], day: u16, is_resumed: Bool) -> u8 {
   var counts = Tally {}
   var first_names = Map<u64, Text>()
   var lost: io.Error? = none
   for file in files {
     name = on_one_line(file.text())
-    outcome = wash_file(file.path(), name, day, first_names)
-    if outcome is :washed(item, _) | :interrupted(item) { first_names[item] = name }
+    outcome = wash_file(file.path(), name, day, is_resumed, first_names)
+    if outcome is :washed(item, _) | :already_washed(item, _) | :interrupted(item) {
+      first_names[item] = name
+    }
+
     counts.add(outcome)
     print_line(tally.line(name, outcome)) catch e { lost = e }
   }
@@ -29,7 +32,13 @@ pub fn wash(files: [cli.File], day: u16) -> u8 {
 
 // `first_names` has the items that have had their turn, each with its file's name. The file's lock
 // is given back before this returns, so two loads can't wait for each other.
-fn wash_file(path: Path, name: Str, day: u16, first_names: Map<u64, Text>) -> Outcome {
+fn wash_file(
+  path: Path,
+  name: Str,
+  day: u16,
+  is_resumed: Bool,
+  first_names: Map<u64, Text>,
+) -> Outcome {
   locked = tag_file.lock(path) catch failure {
     return match failure {
       Problem(problem) => give_up(name, problem.message)
@@ -37,9 +46,13 @@ fn wash_file(path: Path, name: Str, day: u16, first_names: Map<u64, Text>) -> Ou
     }
   }
 
-  if tag.trusted(locked.image) is none { return give_up(name, Problem.no_intact_record.message) }
+  // This is all decided under the lock, so two resumed loads can't both wash the tag.
+  found = tag.trusted(locked.image) else return give_up(name, Problem.no_intact_record.message)
   item = tag.item(locked.image)
   if first_names.get(item) is some(earlier_name) { return :repeat(earlier_name) }
+  if is_resumed and tag.is_washed_on(locked.image, day) {
+    return :already_washed(item, found.record.washes)
+  }
 
   image = tag_file.add_wash(locked, day, name) catch failure {
     return match failure {

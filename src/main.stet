@@ -37,7 +37,8 @@ data Update {
 
 data Wash {
   files: Files,
-  date: Date?,  // the date of the load, instead of today
+  date: Date?,   // the date of the load, instead of today
+  resume: Bool,  // skip tags that have been washed on that date
 }
 
 type Files = List<cli.File> where it.size > 0
@@ -135,7 +136,7 @@ fn run(command: Command) -> u8 {
       day = day_to_record(options.date)
       show(tag_file.add_wash(tag_file.lock(file.path()), day))
     }
-    :wash(options) => return load.wash(options.files, day_to_record(options.date))
+    :wash(options) => return load.wash(options.files, day_to_record(options.date), options.resume)
   }
 
   0

@@ -3,6 +3,7 @@ import sim
 import server/scenarios {
   CommandResult, check_all_or_nothing, check_concurrent, read_file_bytes, run_command, write_file,
 }
+import ./record { Record }
 import ./samples { bytes_of, created_hex, washed_hex }
 import ./update
 
@@ -800,5 +801,79 @@ test "an interrupted file makes a repeat, and one whose disk failed sooner doesn
   with_load(() => {
     scenarios.main_host().set_disk_fault(:error_after(good_syncs))
     expect wash("a.tag a.tag").stdout.starts_with("a.tag: {first}\na.tag: {second}\n")
+  })
+}
+
+test "a resumed load washes a tag that was created that day, once" with scenarios {
+  with_load(() => {
+    expect wash("a.tag").exit_code == 0
+    expect run_command("create new.tag --item E004015012345678 --washes 65534 --date 2027-01-06")
+      == CommandResult { stdout: created_text.replace("washes: 0", "washes: 65534") }
+
+    expect wash("new.tag ./new.tag a.tag --resume") == CommandResult {
+      stdout: lines_of([
+        "new.tag: washed, item E004015012345678, washes 65535",
+        "./new.tag: repeat of new.tag",
+        "a.tag: already washed, item 4C494E454E30303F, washes 47",
+        "total: 1 washed, 1 already washed, 1 repeated, 0 failed, 0 interrupted",
+      ]),
+    }
+
+    expect wash("new.tag --resume").stdout
+      .starts_with("new.tag: already washed, item E004015012345678, washes 65535\n")
+  })
+}
+
+test "an already washed tag gets no warning, is left alone and makes a repeat" with scenarios {
+  with_load(() => {
+    write_file("tag", damaged_at([16]))
+    write_file("copy", bytes_of(created_hex))
+    expect run_command("wash tag copy --date 2027-01-08 --resume") == CommandResult {
+      stdout: lines_of([
+        "tag: already washed, item E004015012345678, washes 1",
+        "copy: repeat of tag",
+        "total: 0 washed, 1 already washed, 1 repeated, 0 failed, 0 interrupted",
+      ]),
+    }
+
+    expect read_file_bytes("tag") == damaged_at([16])
+    expect read_file_bytes("copy") == bytes_of(created_hex)
+  })
+}
+
+test "two resumed loads at once wash each tag once between them" with scenarios {
+  with_load(() => {
+    printed = simulate(only: [], () => {
+      loads = ["a.tag b.tag", "b.tag a.tag"].map(
+        files => scenarios.start_command("wash {files} --resume")
+      )
+      for process in loads { expect process.wait_for_exit(1h) == 0 }
+      loads.map(process => process.stdout()).join("")
+    })
+
+    expect printed.count(a_washed) == 1 and printed.count(b_washed) == 1
+    expect ["a.tag", "b.tag"].map(washes_in) == [47, 99]
+  })
+}
+
+test "a load that's cut off anywhere and resumed gives each tag one wash" with scenarios {
+  // One tag was created on the load's date, and the other's sequence is about to wrap.
+  wrapping = samples.image_of(
+    :intact(Record { sequence: 253, washes: 39, day: 9000 }),
+    :intact(Record { sequence: 254, washes: 40, day: 9001 }),
+  )
+
+  with_tool(() => {
+    write_file("new", tag.create(1, 40, 9867))
+    write_file("old", wrapping)
+    reported = simulate(() => wash("new old new").stdout + wash("new old new --resume").stdout)
+    scenarios.main_host().power_loss()
+    scenarios.main_host().start()
+    for name in ["new", "old"] {
+      if reported.contains("{name}: washed") { expect washes_in(name) == 41 }
+    }
+
+    expect wash("new old new --resume").exit_code == 0
+    expect ["new", "old"].map(washes_in) == [41, 41]
   })
 }

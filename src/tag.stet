@@ -115,3 +115,12 @@ pub fn is_new(image: Image) -> Bool {
     and first.sequence == 0
     and image[Slot.b.start..].all(byte => byte == record.unfinished_mark)
 }
+
+// The trusted record is of a wash on this day. A first record with nothing intact beside it is
+// taken for the tag's creation, since that's also what a cut first wash leaves.
+pub fn is_washed_on(image: Image, day: u16) -> Bool {
+  current = trusted(image) else return false
+  is_creation =
+    current.slot == :a and current.record.sequence == 0 and reading(image, :b) is not :intact(_)
+  current.record.day == day and not is_creation
+}

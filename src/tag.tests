@@ -1,4 +1,4 @@
-import ./samples { bytes_of, created_hex, example_item, image_of, washed_hex }
+import ./samples { Contents, bytes_of, created_hex, example_item, image_of, washed_hex }
 
 test "FORMAT.md's example" {
   expect create(example_item, 0, 9867)[..] == bytes_of(created_hex)
@@ -61,5 +61,18 @@ test "a flipped bit in the signature or the identity is refused" {
     expect parse(bytes) fails :wrong_signature
   } else {
     expect parse(bytes) fails :damaged_identity
+  }
+}
+
+test "a record's date is a wash's, unless it's A with sequence 0 and B isn't intact" {
+  sequence = u8(each(0, 1, 254))
+  held = Contents.intact(Record { sequence, washes: 40, day: 9867 })
+  older = Record { sequence: u8((Int(sequence) + 254) % 255), washes: 39, day: 9866 }
+  other = each(Contents.intact(older), Contents.spoiled(older), Contents.noise([0xff; 9]))
+  expect is_washed_on(image_of(held, other), 9867) == (sequence != 0 or other is :intact(_))
+  expect is_washed_on(image_of(other, held), 9867)
+  for day in [u16(9866), 9868] {
+    expect not is_washed_on(image_of(held, other), day)
+    expect not is_washed_on(image_of(other, held), day)
   }
 }

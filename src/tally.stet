@@ -2,6 +2,7 @@
 
 pub type Outcome =
   | washed(item: u64, washes: u16)
+  | already_washed(item: u64, washes: u16)
   | repeat(earlier_name: Text)
   | failed
   | interrupted(item: u64)
@@ -16,16 +17,20 @@ pub data Tally {
 
 pub fn line(name: Str, outcome: Outcome) -> Text {
   match outcome {
-    :washed(item, washes) => "{name}: washed, item {item.hex(16).upper_ascii()}, washes {washes}"
+    :washed(item, washes) => "{name}: washed, {describe(item, washes)}"
+    :already_washed(item, washes) => "{name}: already washed, {describe(item, washes)}"
     :repeat(earlier_name) => "{name}: repeat of {earlier_name}"
     :failed => "{name}: failed"
     :interrupted(_) => "{name}: interrupted"
   }
 }
 
+fn describe(item: u64, washes: u16) -> Text { "item {item.hex(16).upper_ascii()}, washes {washes}" }
+
 pub fn Tally.add(edit self, outcome: Outcome) {
   match outcome {
     :washed(_, _) => @washed += 1
+    :already_washed(_, _) => @already_washed += 1
     :repeat(_) => @repeated += 1
     :failed => @failed += 1
     :interrupted(_) => @interrupted += 1
