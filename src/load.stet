@@ -4,11 +4,11 @@ import io
 import system
 import ./tag { Problem }
 import ./tag_file
-import ./tally { Outcome, Tally }
+import ./tally { Limit, Outcome, Tally }
 
 // Prints a line for each file and then the total, and returns the exit code.
-pub fn wash(files: [cli.File], day: u16, is_resumed: Bool) -> u8 {
-  var counts = Tally {}
+pub fn wash(files: [cli.File], day: u16, is_resumed: Bool, limit: Limit?) -> u8 {
+  var counts = Tally { limit }
   var first_names = Map<u64, Text>()
   var lost: io.Error? = none
   for file in files {
@@ -19,7 +19,7 @@ pub fn wash(files: [cli.File], day: u16, is_resumed: Bool) -> u8 {
     }
 
     counts.add(outcome)
-    print_line(tally.line(name, outcome)) catch e { lost = e }
+    print_line(tally.line(name, outcome, limit)) catch e { lost = e }
   }
 
   print_line(counts.total()) catch e { lost = e }

@@ -10,6 +10,7 @@ import ./load
 import ./report
 import ./tag { Image, Problem }
 import ./tag_file
+import ./tally
 import ./warning
 
 // A file can only be changed in these ways, so their claims cover the whole program.
@@ -37,8 +38,9 @@ data Update {
 
 data Wash {
   files: Files,
-  date: Date?,   // the date of the load, instead of today
-  resume: Bool,  // skip tags that have been washed on that date
+  date: Date?,          // the date of the load, instead of today
+  limit: tally.Limit?,  // mark items with at least N washes to retire
+  resume: Bool,         // skip tags that have been washed on that date
 }
 
 type Files = List<cli.File> where it.size > 0
@@ -49,7 +51,9 @@ Create is cli.Cli {
   item as "--item HEX", washes as "--washes N", date as "--date YYYY-MM-DD"
 }
 
-Wash is cli.Cli { files as "FILE", date as "--date YYYY-MM-DD" }
+Wash is cli.Cli {
+  files as "FILE", date as "--date YYYY-MM-DD", limit as "--limit N"
+}
 
 table BadArgument | message: Str {
   item            | "--item has to be 16 hex digits"
@@ -136,7 +140,10 @@ fn run(command: Command) -> u8 {
       day = day_to_record(options.date)
       show(tag_file.add_wash(tag_file.lock(file.path()), day))
     }
-    :wash(options) => return load.wash(options.files, day_to_record(options.date), options.resume)
+    :wash(options) => {
+      day = day_to_record(options.date)
+      return load.wash(options.files, day, options.resume, options.limit)
+    }
   }
 
   0

@@ -877,3 +877,56 @@ test "a load that's cut off anywhere and resumed gives each tag one wash" with s
     expect ["new", "old"].map(washes_in) == [41, 41]
   })
 }
+
+test "--limit marks the items to retire, and their washes are still recorded" with scenarios {
+  with_load(() => {
+    expect wash("b.tag a.tag --limit 48") == CommandResult {
+      stdout: lines_of([
+        b_washed + ", retire",
+        a_washed,
+        "total: 2 washed, 0 already washed, 0 repeated, 0 failed, 0 interrupted, 1 to retire",
+      ]),
+    }
+
+    expect wash("b.tag a.tag c.tag b.tag --limit 65 --resume") == CommandResult {
+      stdout: lines_of([
+        "b.tag: already washed, item 4C494E454E30304F, washes 99, retire",
+        "a.tag: already washed, item 4C494E454E30303F, washes 47",
+        "c.tag: washed, item 4C494E454E303053, washes 65, retire",
+        "b.tag: repeat of b.tag",
+        "total: 1 washed, 2 already washed, 1 repeated, 0 failed, 0 interrupted, 2 to retire",
+      ]),
+    }
+
+    write_file("new.tag", tag.create(1, 65_535, 9867))
+    full = "linentag: new.tag: the wash count is already 65535, the most that a tag can hold"
+    expect wash("new.tag a.tag new.tag --limit 48") == CommandResult {
+      exit_code: 1,
+      stdout: lines_of([
+        "new.tag: failed",
+        "a.tag: washed, item 4C494E454E30303F, washes 48, retire",
+        "new.tag: failed",
+        "total: 1 washed, 0 already washed, 0 repeated, 2 failed, 0 interrupted, 1 to retire",
+      ]),
+      stderr: lines_of([full, full]),
+    }
+  })
+}
+
+test "--limit takes 1 to 65,535" with scenarios {
+  with_load(() => {
+    write_file("copy.tag", bytes_of(copy_hex))
+    for limit in ["0", "-1", "65536", "ten", "1.5"] {
+      outcome = wash("copy.tag --limit {limit}")
+      expect outcome.exit_code == 2 and outcome.stdout == "" and outcome.stderr.contains("--limit")
+    }
+
+    expect run_command("decode copy.tag") == CommandResult {
+      stdout: "item: 4C494E454E30303F\nwashes: 64\ndate: 2026-12-21\n"
+        + "record A: spare, sequence 30\nrecord B: trusted, sequence 31\n",
+    }
+
+    expect wash("copy.tag --limit 1").stdout.ends_with(", 1 to retire\n")
+    expect wash("copy.tag --limit 65535").stdout.ends_with(", 0 to retire\n")
+  })
+}

@@ -7,22 +7,35 @@ pub type Outcome =
   | failed
   | interrupted(item: u64)
 
+// An item is due to retire once it has had this many washes.
+pub type Limit = Int where 1 <= it <= 65_535
+
 pub data Tally {
+  limit: Limit?,
   washed: Int = 0,
   already_washed: Int = 0,
   repeated: Int = 0,
   failed: Int = 0,
   interrupted: Int = 0,
+  to_retire: Int = 0,
 }
 
-pub fn line(name: Str, outcome: Outcome) -> Text {
-  match outcome {
+fn is_to_retire(outcome: Outcome, limit: Limit?) -> Bool {
+  outcome is :washed(_, washes) | :already_washed(_, washes)
+    and limit is some(most)
+    and washes >= most
+}
+
+pub fn line(name: Str, outcome: Outcome, limit: Limit?) -> Text {
+  text = match outcome {
     :washed(item, washes) => "{name}: washed, {describe(item, washes)}"
     :already_washed(item, washes) => "{name}: already washed, {describe(item, washes)}"
     :repeat(earlier_name) => "{name}: repeat of {earlier_name}"
     :failed => "{name}: failed"
     :interrupted(_) => "{name}: interrupted"
   }
+
+  if is_to_retire(outcome, limit) { text + ", retire" } else { text }
 }
 
 fn describe(item: u64, washes: u16) -> Text { "item {item.hex(16).upper_ascii()}, washes {washes}" }
@@ -35,11 +48,14 @@ pub fn Tally.add(edit self, outcome: Outcome) {
     :failed => @failed += 1
     :interrupted(_) => @interrupted += 1
   }
+
+  if is_to_retire(outcome, @limit) { @to_retire += 1 }
 }
 
 pub fn Tally.total(self) -> Text {
-  "total: {@washed} washed, {@already_washed} already washed, {@repeated} repeated, "
+  text = "total: {@washed} washed, {@already_washed} already washed, {@repeated} repeated, "
     + "{@failed} failed, {@interrupted} interrupted"
+  if @limit is none { text } else { text + ", {@to_retire} to retire" }
 }
 
 pub fn Tally.exit_code(self, is_output_lost: Bool) -> u8 {
