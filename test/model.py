@@ -1,14 +1,16 @@
 #!/usr/bin/env python3
 # Compares the built program, $PROGRAM, with a second implementation written from FORMAT.md
-# and from README.md's rules for warnings.
+# and from README.md's rules for warnings and loads.
 import datetime
 import fcntl
 import os
 import random
 import resource
+import select
 import signal
 import struct
 import subprocess
+import tempfile
 import termios
 import time
 import zlib
@@ -31,7 +33,11 @@ def date(day):
     return str(datetime.date(2000, 1, 1) + datetime.timedelta(day))
 
 
-HEADER = with_checksum(bytes.fromhex("4C01 E004015012345678"))
+def header(item):
+    return with_checksum(struct.pack(">HQ", 0x4C01, item))
+
+
+HEADER = header(0xE004015012345678)
 
 
 def trusted(image):
@@ -180,9 +186,172 @@ def test_file_overwritten_while_a_warning_waits():
     assert TAG.read_bytes() == other
 
 
+def load(names, files, day, limit, resume):
+    """Returns a load's lines and warnings, and washes `files`, which maps real paths to images."""
+    lines, warned, firsts, retired = [], "", {}, 0
+    counts = dict.fromkeys(["washed", "already washed", "repeated", "failed", "interrupted"], 0)
+    for name in names:
+        path = os.path.realpath(name)
+        image = files.get(path, b"")
+        is_good = len(image) == 32 and image[:14] == with_checksum(b"L\1" + image[2:10])
+        sequence, washes, last_day = (is_good and trusted(image)) or (None, None, None)
+        item = image[2:10].hex().upper()
+        is_creation = sequence == 0 and not trusted(image[:14] + b"\xff" * 9 + image[23:])
+        if washes is None:
+            kind = line = "failed"
+        elif item in firsts:
+            kind, line = "repeated", f"repeat of {firsts[item]}"
+        elif resume and last_day == day and not is_creation:
+            kind = "already washed"
+        elif washes == 65535:
+            kind = line = "failed"
+        else:
+            kind = "washed"
+            warned += warnings(image, day).replace("warning:", f"warning: {name}:")
+            at = 23 if image[14:23] == record(sequence, washes, last_day) else 14
+            washes += 1
+            files[path] = image[:at] + record((sequence + 1) % 255, washes, day) + image[at + 9 :]
+
+        if kind.endswith("washed"):
+            firsts[item] = name
+            line = f"{kind}, item {item}, washes {washes}"
+            if limit and washes >= limit:
+                line += ", retire"
+                retired += 1
+        counts[kind] += 1
+        lines.append(f"{name}: {line}")
+
+    total = ", ".join(f"{count} {kind}" for kind, count in counts.items())
+    return lines + [f"total: {total}" + (f", {retired} to retire" if limit else "")], warned
+
+
+def test_random_loads():
+    rng = random.Random(2)
+    os.symlink("0.tag", "link.tag")
+    os.mkdir("folder")
+    os.mkfifo("pipe")
+    tags = [f"{number}.tag" for number in range(5)]
+    for _ in range(150):
+        files = {}
+        for name in tags:
+            image = bytearray(header(rng.randrange(4)))
+            for _ in "AB":
+                sequence, washes = rng.choice([0, 0, 1, 254]), rng.choice([39, 40, 65534, 65535])
+                image += rng.choice([record(sequence, washes, rng.randrange(3))] * 4 + [b"\xff" * 9])
+            if rng.randrange(3) == 0:
+                image[rng.randrange(32)] ^= 1
+            Path(name).write_bytes(image)
+            files[os.path.realpath(name)] = bytes(image)
+
+        names = rng.choices(tags * 3 + ["./1.tag", "link.tag", "folder", "pipe", "missing"], k=6)
+        limit = rng.choice([None, 1, 40, 41, 65535])
+        for resume in [rng.randrange(2), True]:
+            options = ["--resume"] * resume + (["--limit", str(limit)] if limit else [])
+            outcome = run("wash", *names, "--date", date(1), *options)
+            lines, warned = load(names, files, 1, limit, resume)
+            failed = [line.split(": ")[0] for line in lines if line.endswith(": failed")]
+            errors = outcome.stderr.splitlines(keepends=True)
+            assert (outcome.returncode, outcome.stdout.splitlines()) == (int(bool(failed)), lines), outcome
+            assert "".join(line for line in errors if "warning" in line) == warned, outcome
+            assert [line.split(": ")[1] for line in errors if "warning" not in line] == failed, outcome
+            assert {path: Path(path).read_bytes() for path in files} == files, outcome
+
+
+def new_tags(count):
+    names = [f"load{number}.tag" for number in range(count)]
+    for number, name in enumerate(names):
+        Path(name).write_bytes(header(number) + record(0, 0, 1) + b"\xff" * 9)
+    return names
+
+
+def washes_in(names):
+    return [trusted(Path(name).read_bytes())[1] for name in names]
+
+
+def test_odd_names():
+    long_name = b"x" * 2000
+    for name, shown in [(b'a "b"\t', b'a "b"\t'), (b"\xff", b"\xff"), (b"a\r\nb", rb"a\x0d\x0ab")]:
+        Path(os.fsdecode(name)).write_bytes(HEADER + record(7, 40, 0) + bytes(9))
+        outcome = subprocess.run([PROGRAM, "wash", name, name, long_name], capture_output=True)
+        assert outcome.stdout.splitlines()[:-1] == [
+            shown + b": washed, item E004015012345678, washes 41",
+            shown + b": repeat of " + shown,
+            long_name + b": failed",
+        ], outcome
+        _, reason = outcome.stderr.splitlines()
+        assert reason == b"linentag: " + long_name + b": the path or the operation is invalid"
+
+
+def test_each_line_comes_as_its_file_is_done():
+    first, second = new_tags(2)
+    with open(second) as held:
+        fcntl.flock(held, fcntl.LOCK_EX)
+        process = subprocess.Popen([PROGRAM, "wash", first, second], stdout=PIPE, text=True)
+        assert select.select([process.stdout], [], [], 30)[0], "the first line never came"
+        assert process.stdout.readline().startswith(f"{first}: washed")
+
+        # The waiting load no longer holds the first file's lock.
+        run("update", first, check=True, timeout=30)
+        assert washes_in([first, second]) == [2, 0]
+    assert process.communicate()[0].startswith(f"{second}: washed") and process.returncode == 0
+
+
+def test_loads_whose_output_is_lost():
+    reader, broken_pipe = os.pipe()
+    os.close(reader)
+    full = os.open("/dev/full", os.O_WRONLY)
+    for options in [
+        {"stdout": broken_pipe, "stderr": broken_pipe},
+        {"stdout": full, "stderr": full},
+        {"preexec_fn": lambda: (os.close(1), os.close(2))},
+    ]:
+        for missing, exit_code in [([], 4), (["missing"], 1)]:
+            names = new_tags(3)
+            assert subprocess.run([PROGRAM, "wash", *missing, *names], **options).returncode == exit_code
+            assert washes_in(names) == [1] * 3, options
+
+
+def test_loads_at_once():
+    for options, washes in [([], 4), (["--resume"], 1)]:
+        names = new_tags(50)
+        command = [PROGRAM, "wash", "--date", date(1), *options]
+        loads = [subprocess.Popen(command + order, stdout=PIPE) for order in [names, names[::-1]] * 2]
+        assert sum(each.communicate()[0].count(b": washed") for each in loads) == 50 * washes
+        assert [each.returncode for each in loads] == [0] * 4
+        assert washes_in(names) == [washes] * 50
+
+
+def test_largest_load_killed_and_resumed():
+    def allow_few_files():
+        resource.setrlimit(resource.RLIMIT_NOFILE, (64, 64))
+
+    names = new_tags(10_000)
+    arguments = ["wash", *names, "--date", date(1)]
+    with subprocess.Popen([PROGRAM, *arguments], stdout=PIPE) as process:
+        for _ in range(100):
+            process.stdout.readline()
+        process.kill()
+
+    done = sum(washes_in(names))
+    outcome = run(*arguments, "--resume", check=True, preexec_fn=allow_few_files)
+    assert done >= 100 and len(outcome.stdout.splitlines()) == 10_001
+    assert f"total: {10_000 - done} washed, {done} already washed, 0 repeated" in outcome.stdout
+    assert washes_in(names) == [1] * 10_000
+
+
 test_washes_past_the_wrap()
 test_damaged_images()
 test_real_writes_cut_at_each_byte()
 test_updates_at_once()
 test_warnings_that_cannot_be_printed()
 test_file_overwritten_while_a_warning_waits()
+test_random_loads()
+test_odd_names()
+test_each_line_comes_as_its_file_is_done()
+test_loads_whose_output_is_lost()
+test_loads_at_once()
+
+# The largest load makes 110,000 syncs, which a slow disk would spend minutes on.
+with tempfile.TemporaryDirectory(dir="/dev/shm" if os.access("/dev/shm", os.W_OK) else None) as folder:
+    os.chdir(folder)
+    test_largest_load_killed_and_resumed()
