@@ -155,7 +155,13 @@ pub fn add_wash(take locked: Locked, day: u16, name: Str? = none) -> Image {
   writes = update.plan(image, day)
 
   // Under the lock, an unfinished record can't be the work of an update that's still running.
-  for due in warning.for_wash(image, day) { warning.print(due, name) }
+  warnings = warning.for_wash(image, day)
+  for done, due in warnings {
+    invariant warning.print.calls.size == done
+    invariant if done > 0 { warning.print(warnings[0]) returned _ }
+
+    warning.print(due, name)
+  }
 
   // The file may have been changed since it was read, above all if a warning waited for its reader.
   confirm_named(file, path)
@@ -210,6 +216,7 @@ fn confirm_named(file: io.File, path: Path) {
 fn confirm_holds(file: io.File, expected: Image) {
   claim succeeds == (last read_image returned found and found == expected)
   claim read_image called
+  claim if succeeds { read_image never failed }
 
   found = read_image(file) catch Problem(_) { fail file.error(:changed) }
   if found != expected { fail file.error(:changed) }
