@@ -1,17 +1,77 @@
 // Washes a load of tags, one file at a time.
+must only panic explicitly
+
 import cli
 import io
 import system
-import ./tag { Problem }
+import ./tag { Image, Problem }
 import ./tag_file
 import ./tally { Limit, Outcome, Tally }
+import ./update
 
 // Prints a line for each file and then the total, and returns the exit code.
 pub fn wash(files: [cli.File], day: u16, is_resumed: Bool, limit: Limit?) -> u8 {
+  // Every file gets its turn, in order, whatever became of the others.
+  claim succeeds and wash_file.calls.size == files.size
+  claim before wash_file(path, _, its_day, resumes, _) {
+    files.get(wash_file.calls.size) is some(file)
+      and path == file.path()
+      and its_day == day
+      and resumes == is_resumed
+  }
+
+  claim never uses files except [wash_file]
+
+  // No wash is begun for an item that has had one, or may have.
+  claim before tag_file.add_wash(locked, _, _) {
+    (every tag_file.add_wash(earlier, _, _) returned _ {
+      tag.item(earlier.image) != tag.item(locked.image)
+    })
+      and every tag_file.add_wash(earlier, _, _) failed failure {
+        if failure is tag_file.Interrupted(_) { tag.item(earlier.image) != tag.item(locked.image) }
+      }
+  }
+
+  // Nor for one that was found to be washed already.
+  claim before tag_file.add_wash(locked, _, _) {
+    every wash_file returned outcome {
+      if outcome is :already_washed(item, _) { item != tag.item(locked.image) }
+    }
+  }
+
+  claim result
+    == if wash_file returned :interrupted(_) {
+      3
+    } else if wash_file returned :failed {
+      1
+    } else if io.write_stdout failed _ {
+      4
+    } else {
+      0
+    }
+
   var counts = Tally { limit }
   var first_names = Map<u64, Text>()
   var lost: io.Error? = none
-  for file in files {
+  for done, file in files {
+    invariant wash_file.calls.size == done
+    invariant every tag_file.add_wash(earlier, _, _) returned _ {
+      first_names.has(tag.item(earlier.image))
+    }
+
+    invariant every tag_file.add_wash(earlier, _, _) failed failure {
+      if failure is tag_file.Interrupted(_) { first_names.has(tag.item(earlier.image)) }
+    }
+
+    invariant every wash_file returned past {
+      if past is :already_washed(item, _) { first_names.has(item) }
+    }
+
+    invariant counts.interrupted >= 0 and counts.failed >= 0
+    invariant (counts.interrupted > 0) == (wash_file returned :interrupted(_))
+    invariant (counts.failed > 0) == (wash_file returned :failed)
+    invariant (lost is not none) == (io.write_stdout failed _)
+
     name = on_one_line(file.text())
     outcome = wash_file(file.path(), name, day, is_resumed, first_names)
     if outcome is :washed(item, _) | :already_washed(item, _) | :interrupted(item) {
@@ -39,6 +99,39 @@ fn wash_file(
   is_resumed: Bool,
   first_names: Map<u64, Text>,
 ) -> Outcome {
+  claim never panics
+  claim never uses files except [tag_file.lock, tag_file.add_wash]
+  claim tag_file.lock(path) called and tag_file.lock.calls.size == 1
+
+  // The named file is washed at most once, and never if it's a repeat or is already washed.
+  claim before tag_file.add_wash(locked, its_day, named) {
+    (any tag_file.lock returned found { found.image == locked.image })
+      and locked.path == path
+      and its_day == day
+      and named == name
+      and not first_names.has(tag.item(locked.image))
+      and not (is_resumed and tag.is_washed_on(locked.image, day))
+      and tag_file.add_wash never called
+  }
+
+  // The first rule that fits decides the outcome.
+  claim if tag_file.lock failed _ { result == :failed }
+  claim after tag_file.lock returned locked {
+    follows_rules(result, locked.image, day, is_resumed, first_names)
+  }
+
+  // The outcome has the item of any wash that may have counted.
+  claim every tag_file.add_wash(locked, _, _) returned _ {
+    result is :washed(item, _) and item == tag.item(locked.image)
+  }
+
+  claim every tag_file.add_wash(locked, _, _) failed failure {
+    if failure is tag_file.Interrupted(_) { result == :interrupted(tag.item(locked.image)) }
+  }
+
+  // A file that's reported as neither washed nor interrupted gets no byte of a new record.
+  claim if result is not (:washed(_, _) | :interrupted(_)) { io.File.write_at.calls.size <= 1 }
+
   locked = tag_file.lock(path) catch failure {
     return match failure {
       Problem(problem) => give_up(name, problem.message)
@@ -67,6 +160,34 @@ fn wash_file(
 
   current = tag.trusted(image) else panic("a tag that's just been washed has a trusted record")
   :washed(item, current.record.washes)
+}
+
+// The outcome is README.md's for a file that held this image, given how any wash of it went.
+spec fn follows_rules(
+  outcome: Outcome,
+  image: Image,
+  day: u16,
+  is_resumed: Bool,
+  first_names: Map<u64, Text>,
+) -> Bool {
+  item = tag.item(image)
+  match tag.trusted(image) {
+    none => outcome == :failed
+    some(found) => if first_names.get(item) is some(earlier) {
+      outcome is :repeat(named) and named == earlier
+    } else if is_resumed and tag.is_washed_on(image, day) {
+      outcome == :already_washed(item, found.record.washes)
+    } else if last tag_file.add_wash returned later {
+      outcome is :washed(washed, washes)
+        and washed == item
+        and washes == found.record.washes + 1
+        and update.adds_one_wash(image, later, day)
+    } else if tag_file.add_wash failed tag_file.Interrupted(_) {
+      outcome == :interrupted(item)
+    } else {
+      outcome == :failed and tag_file.add_wash failed _
+    }
+  }
 }
 
 fn give_up(name: Str, reason: Str) -> Outcome {

@@ -115,10 +115,26 @@ fn run(command: Command) -> u8 {
     command is :wash(_)
       or (command is :update(file, options)
         and locked.path == file.path()
+        and (any tag_file.lock returned found { found.image == locked.image })
         and last day_to_record(options.date) returned chosen
         and day == chosen
         and name is none
         and tag_file.add_wash never called)
+  }
+
+  // Wash gives one load the files and options that were typed, unless it has no day to record.
+  claim if command is :wash(_) {
+    last load.wash returned exit_code and succeeds and result == exit_code or day_to_record failed _
+  }
+
+  claim before load.wash(files, day, is_resumed, limit) {
+    command is :wash(options)
+      and identical(files, options.files[..])
+      and last day_to_record(options.date) returned chosen
+      and day == chosen
+      and is_resumed == options.resume
+      and limit == options.limit
+      and load.wash never called
   }
 
   match command {
@@ -206,7 +222,9 @@ fn main() -> u8 {
     shows(image, result, 0)
   }
 
-  // Nothing is printed for a command that's refused or interrupted.
+  claim if last load.wash returned exit_code { result == exit_code }
+
+  // Nothing is printed for a command that's refused, or for an update that's interrupted.
   claim if load.wash never called and refusal_code() is some(code) {
     result == code and io.printed() == []
   }

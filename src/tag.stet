@@ -119,6 +119,11 @@ pub fn is_new(image: Image) -> Bool {
 // The trusted record is of a wash on this day. A first record with nothing intact beside it is
 // taken for the tag's creation, since that's also what a cut first wash leaves.
 pub fn is_washed_on(image: Image, day: u16) -> Bool {
+  claim result
+    == (trusted(image) is some(newest)
+      and newest.record.day == day
+      and (newest.slot == :b or newest.record.sequence != 0 or reading(image, :b) is :intact(_)))
+
   current = trusted(image) else return false
   is_creation =
     current.slot == :a and current.record.sequence == 0 and reading(image, :b) is not :intact(_)

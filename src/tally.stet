@@ -1,4 +1,5 @@
 // What became of each file in a load: its line, the total and the exit code.
+must only panic explicitly
 
 pub type Outcome =
   | washed(item: u64, washes: u16)

@@ -29,6 +29,13 @@ pub fn plan(image: Image, day: u16) -> Plan {
     }
   }
 
+  // Meanwhile the other record isn't intact.
+  claim if succeeds and tag.trusted(image) is some(before) {
+    every cut in 1..write_count {
+      tag.reading(apply(image, result[..cut]), before.slot.other()) == :unfinished
+    }
+  }
+
   // After that it has one more wash, on the given day.
   claim if succeeds { adds_one_wash(image, apply(image, result), day) }
 
@@ -51,8 +58,22 @@ pub fn plan(image: Image, day: u16) -> Plan {
     cut_short(image, writes, spare, bytes, cut)
   }
 
+  prove every cut in 1..write_count {
+    tag.reading(apply(image, writes[..cut]), spare) == :unfinished
+  } by {
+    cut_short(image, writes, spare, bytes, cut)
+  }
+
   proof completed(image, writes, spare, bytes)
   writes
+}
+
+// So a resumed load never repeats a wash that finished, and never skips one that was cut off.
+pub proof fn resume_sees_just_finished_washes(image: Image, day: u16) {
+  claim if plan(image, day) returns writes { tag.is_washed_on(apply(image, writes), day) }
+  claim if plan(image, day) returns writes and not tag.is_washed_on(image, day) {
+    every cut in 0..write_count { not tag.is_washed_on(apply(image, writes[..cut]), day) }
+  }
 }
 
 // The new image is the same item's, and reads as one more wash than the earlier one, on this day.
