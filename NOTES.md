@@ -44,7 +44,8 @@ Rules 2 to 9 cover each wash in a load, as they do `update`'s.
   killed may leave a hidden temporary file beside it.
 - A load locks one file at a time, and waits for that lock as an update does, however long it takes.
 - A load prints a line break in a file's name as `\x0a` or `\x0d`, so that each file keeps to one line.
-  On standard error, what a terminal would act on is escaped too.
+  On standard error it also escapes bytes that aren't UTF-8, and control characters other than tabs
+  and color codes.
 - A file name that's empty or `-` is a bad argument, so a load that has one washes nothing.
 - A load that has lost a line of output still tries to print the rest. It says so once, at the end, on
   standard error, whatever its exit code.

@@ -34,7 +34,8 @@ and `update` refuses the tag.
 | 3 | An update was interrupted. Decode the tag before you try again, since the wash may have counted |
 | 4 | The work was done, but the output couldn't be printed |
 
-After Ctrl-C or a kill, an update exits with none of these. Treat that like 3.
+After Ctrl-C or a kill, an update exits with none of these. Treat that like 3. `wash`, which updates
+many tags in one run, has [its own codes](#washing-a-load).
 
 ## Warnings
 `update` warns if the record that it's about to write over isn't intact, and then if the wash's date
@@ -52,6 +53,54 @@ A new tag's blank record gets no warning. A tag counts as new if record A is tru
 and all nine bytes of record B are `FF`. So a record B that's wiped to `FF` beside a sequence 0 looks
 like a new tag's, and a wash that was lost with it goes unreported.
 
+## Washing a load
+    linentag wash FILE... [--date YYYY-MM-DD] [--limit N] [--resume]
+
+The whole load has one date, chosen as for `update`. Files are taken in the order given. Each gets one
+line, with its name as typed, as soon as it's done, and a total comes last:
+
+    a.tag: washed, item E004015012345678, washes 150, retire
+    b.tag: already washed, item E004015012345679, washes 41
+    c.tag: repeat of a.tag
+    d.tag: failed
+    e.tag: interrupted
+    total: 1 washed, 1 already washed, 1 repeated, 1 failed, 1 interrupted, 1 to retire
+
+The first of these that fits a file decides its line:
+
+1. `failed`: it can't be opened for an update or read, is malformed, or has no intact record.
+2. `repeat of`: an earlier file with the same identity was washed, already washed or interrupted in
+   this run.
+3. `already washed`: you gave `--resume`, and the trusted record has the load's date. But where record
+   A is trusted with sequence 0 and record B isn't intact, that date is taken as the tag's creation.
+4. Otherwise it's updated as by `update`. It's `washed`, or `interrupted` where `update` would exit
+   with 3, or else `failed`, as with a full count.
+
+A repeat or an already washed tag is left unchanged, and gets no warning. The others get `update`'s
+warnings, and a failure or an interruption gives its reason. The load goes on after either, and also
+if its output can't be printed. These lines go to standard error, and name the file:
+
+    linentag: warning: a.tag: record B is damaged, so the count may be short
+    linentag: d.tag: no such file or folder
+
+`--limit` takes 1 to 65,535. A washed or already washed item is marked `retire` if its count is at or
+above that, and its wash is still recorded. Without `--limit`, the total leaves out its last part.
+
+| Exit code | The first of these that fits |
+|-:|-|
+| 2 | No file, or a bad argument or time zone. No line was printed, and no tag was changed |
+| 3 | A file was interrupted |
+| 1 | A file failed |
+| 4 | Output was lost |
+| 0 | Done |
+
+Without `--resume`, a second load on the same day is a second wash. So after a load is cut off, run it
+again with `--resume` and the same date, which takes `--date` if midnight has passed. There are two
+limits:
+- `--resume` can't tell this load's wash from an earlier one on the same day, and skips both.
+- Of two files with one identity, the first is washed, whatever their counts. That goes for a resumed
+  load too, even if the first file failed before and the second was washed in its place.
+
 ## What's proved
 Of the format, for any 32 bytes:
 - Reading picks the newest intact record, even after the sequence number has wrapped, and A in a
@@ -63,6 +112,8 @@ Of the format, for any 32 bytes:
 - A new image reads back with its identity, count and day.
 - A tag that's just as `create` or a finished plan left it gets no warning for a wash on the same
   day or a later one.
+- By `--resume`'s rule, a tag is already washed on a day once that day's plan has finished. A plan
+  that's cut off never makes it so.
 - The code that parses images, plans updates, keeps them in files and formats them can't panic.
 
 Of the commands, once their arguments have been read:
@@ -76,14 +127,25 @@ Of the commands, once their arguments have been read:
   file holds anything but what it expects, or no longer has that name.
 - Before it writes anything, `update` gives exactly the warnings above for the image that it read
   under the lock, in that order and those words. So it never writes over a damaged or unfinished
-  record without one, apart from a new tag's. After a warning it checks the file again before it
-  writes.
+  record without one, apart from a new tag's. It then checks the file again before it writes.
 - `create`, `decode` and an update that's refused before it has a plan give none of these warnings.
 - `update` exits with 0 or 4 only when the whole plan has been written, synced and read back. If it
   fails, it exits with 3 exactly when it had begun the plan.
 - `create` and `update` print the image that they wrote. If they're refused, they print no image.
 - A command that would have exited with 0 exits with 4 if its output is lost.
 - `create` writes only by the library call that refuses a name that's taken.
+
+Of one run of `wash`, once its arguments have been read:
+- Every file gets one turn, in order and with the same day, whatever became of the others. No file's
+  turn can panic.
+- The four rules above decide each file's outcome, from the image that was read under its lock.
+- A wash is written, synced, checked and warned of just as an update's is, with a name in each warning.
+- A file whose outcome is `washed` was read back with exactly one more wash, and that's the count
+  that it's given. One that's neither washed nor interrupted gets no byte of a new record.
+- No wash is begun for an identity that has been washed, found already washed or interrupted.
+- The exit code is the table's.
+
+Turning those outcomes into lines, with the right names, is only tested.
 
 ## Where the proofs stop
 They end at the standard library's calls for arguments, files, output, dates and time zones, and
@@ -97,7 +159,8 @@ and says so. But one byte may already be on its way, and can spoil a record of t
 that out, have the other program take the lock, as in `flock sheet.tag cp backup.tag sheet.tag`.
 
 After an update that was killed or exited with 3, `decode` may show a wash that's only in memory. A
-power cut before the next update can then take the tag back to its old state.
+power cut before the next update can then take the tag back to its old state. The same goes for a tag
+that a load was killed at or reported as interrupted, even if `--resume` then calls it already washed.
 
 Before its plan, an update rewrites one byte of the spare record unchanged. After a failed sync, the
 system may drop the unsaved record just then, so that byte can land on a record that has just become
@@ -110,6 +173,12 @@ the trusted one again. Its value is the same, and the update then stops.
   `create` never overwrites a file.
 - That updates at once never warn of each other's half-written record, and that a warning which
   can't be printed changes neither the tag nor the exit code.
+- That a load which is cut off and resumed gives each tag one wash, with the same simulated faults, and
+  with a real kill in a load of 10,000 files.
+- That loads at once all finish and count, even in opposite orders, and that with `--resume` they wash
+  each tag once between them.
+- A load's lines, reasons, `retire` marks and total, and that each line comes as its file is done.
+  test/model.py compares random loads with a second implementation.
 - How arguments are read, including `--item`'s hex digits, and that a command with no `--date`
   isn't refused without cause.
 - The error messages, and which refusals exit with 1 and which with 2.
@@ -119,4 +188,4 @@ the trusted one again. Its value is the same, and the update then stops.
   whole from another tag.
 
 ## What's checked at run time
-The limits in package.stet keep the program to the file that's named and the time zone files.
+The limits in package.stet keep the program to the files that are named and the time zone files.
