@@ -1,14 +1,11 @@
 # Notes
 
 ## Open questions
-- Should `--resume` look ahead for copies? Say that a.tag fails for a passing reason, and its copy later
-  in the load is washed. If a.tag works when the load is resumed, it's the first of the two, so it's
-  washed too. Each file then has one more wash, and neither has two. I followed the ticket's order of
-  rules, and took rule 10 to allow this. Two loads at once that list copies in opposite orders can do
-  the same.
-- Should `--resume` save a wash that it finds? If a tag's last sync failed or was killed, its wash may
-  be only in memory. It's reported as already washed, and a power cut can still undo it. Saving it
-  would take a write, and the ticket says to leave such a tag unchanged, so I left it.
+- Should `--quiet` hide the warning that a damaged or unfinished record is about to be written over?
+  Its ticket lists all that standard error may say, and that warning isn't listed. But rule 7 requires
+  it, and the ticket doesn't name that rule, so I kept the warning. The wash covers up the only sign
+  that the count may be short, and a short count can keep an item from being marked `retire`. To hide
+  it too, give rule 7 an exception.
 
 ## Rules that must always hold
 1. I'm shown the newest intact record, even after the sequence number has wrapped to zero.
@@ -24,12 +21,15 @@
 8. A healthy tag, washed in date order, never gets a warning.
 9. A warning never changes what's written to the tag.
 10. A load never gives an item more than one wash, even if it's cut off anywhere and run again with
-    `--resume` and the same date.
+    `--resume` and the same date. The one exception, which I accept, is that two files with one
+    identity may each get one, in separate runs.
 11. A file that a load reports as washed has exactly one more wash. Any other is unchanged, unless it's
     reported as interrupted.
 12. A bad tag never keeps the rest of the load from being washed.
+13. `--quiet` never changes what's written to a tag, the total or the exit code.
+14. `--quiet` never hides a file that failed, was interrupted or is to retire.
 
-Rules 2 to 9 cover each wash in a load, as they do `update`'s.
+Rules 2 to 9 cover each wash in a load, with or without `--quiet`, as they do `update`'s.
 
 ## Other rules
 - FORMAT.md gives the layout, and the rules for reading and updating it.
@@ -49,6 +49,7 @@ Rules 2 to 9 cover each wash in a load, as they do `update`'s.
 - A file name that's empty or `-` is a bad argument, so a load that has one washes nothing.
 - A load that has lost a line of output still tries to print the rest. It says so once, at the end, on
   standard error, whatever its exit code.
+- A line that `--quiet` leaves out isn't lost output, so it can't make a load exit with 4.
 - If `--date`, `--limit` or `--washes` is given twice, the last one counts.
 - Two updates with the same date are two washes.
 - The identity may be typed in either case, and is printed in capitals.
