@@ -9,8 +9,9 @@ import ./tag_file
 import ./tally { Limit, Outcome, Tally }
 import ./update
 
-// Prints a line for each file and then the total, and returns the exit code.
-pub fn wash(files: [cli.File], day: u16, is_resumed: Bool, limit: Limit?) -> u8 {
+// Prints a line for each file and then the total, and returns the exit code. A quiet load leaves
+// out the lines of files that need no action.
+pub fn wash(files: [cli.File], day: u16, is_resumed: Bool, limit: Limit?, is_quiet: Bool) -> u8 {
   // Every file gets its turn, in order, whatever became of the others.
   claim succeeds and wash_file.calls.size == files.size
   claim before wash_file(path, _, its_day, resumes, _) {
@@ -79,7 +80,9 @@ pub fn wash(files: [cli.File], day: u16, is_resumed: Bool, limit: Limit?) -> u8 
     }
 
     counts.add(outcome)
-    print_line(tally.line(name, outcome, limit)) catch e { lost = e }
+    if not is_quiet or tally.needs_action(outcome, limit) {
+      print_line(tally.line(name, outcome, limit)) catch e { lost = e }
+    }
   }
 
   print_line(counts.total()) catch e { lost = e }

@@ -41,6 +41,7 @@ data Wash {
   date: Date?,          // the date of the load, instead of today
   limit: tally.Limit?,  // mark items with at least N washes to retire
   resume: Bool,         // skip tags that have been washed on that date
+  quiet: Bool,          // list only the files that failed, were interrupted or are to retire
 }
 
 type Files = List<cli.File> where it.size > 0
@@ -127,13 +128,14 @@ fn run(command: Command) -> u8 {
     last load.wash returned exit_code and succeeds and result == exit_code or day_to_record failed _
   }
 
-  claim before load.wash(files, day, is_resumed, limit) {
+  claim before load.wash(files, day, is_resumed, limit, is_quiet) {
     command is :wash(options)
       and identical(files, options.files[..])
       and last day_to_record(options.date) returned chosen
       and day == chosen
       and is_resumed == options.resume
       and limit == options.limit
+      and is_quiet == options.quiet
       and load.wash never called
   }
 
@@ -158,7 +160,7 @@ fn run(command: Command) -> u8 {
     }
     :wash(options) => {
       day = day_to_record(options.date)
-      return load.wash(options.files, day, options.resume, options.limit)
+      return load.wash(options.files, day, options.resume, options.limit, options.quiet)
     }
   }
 

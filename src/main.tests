@@ -930,3 +930,111 @@ test "--limit takes 1 to 65,535" with scenarios {
     expect wash("copy.tag --limit 65535").stdout.ends_with(", 0 to retire\n")
   })
 }
+
+// Quiet loads
+
+test "a quiet load lists the items to retire, whether washed or already washed" with scenarios {
+  with_load(() => {
+    expect wash("c.tag a.tag b.tag c.tag --limit 65 --quiet") == CommandResult {
+      stdout: lines_of([
+        "c.tag: washed, item 4C494E454E303053, washes 65, retire",
+        b_washed + ", retire",
+        "total: 3 washed, 0 already washed, 1 repeated, 0 failed, 0 interrupted, 2 to retire",
+      ]),
+    }
+
+    expect wash("a.tag ./a.tag b.tag --resume --quiet") == CommandResult {
+      stdout: "total: 0 washed, 2 already washed, 1 repeated, 0 failed, 0 interrupted\n",
+    }
+
+    expect wash("missing.tag c.tag b.tag b.tag --limit 66 --resume --quiet") == CommandResult {
+      exit_code: 1,
+      stdout: lines_of([
+        "missing.tag: failed",
+        "b.tag: already washed, item 4C494E454E30304F, washes 99, retire",
+        "total: 0 washed, 2 already washed, 1 repeated, 1 failed, 0 interrupted, 1 to retire",
+      ]),
+      stderr: "linentag: missing.tag: no such file or folder\n",
+    }
+  })
+}
+
+test "a quiet load lists each file that failed, and gives its reason" with scenarios {
+  with_load(() => {
+    write_file("dead.tag", bytes_of(dead_hex))
+    write_file("short.tag", bytes_of(c_hex)[..31])
+    expect wash("dead.tag a.tag short.tag b.tag dead.tag --limit 99 --quiet") == CommandResult {
+      exit_code: 1,
+      stdout: lines_of([
+        "dead.tag: failed",
+        "short.tag: failed",
+        b_washed + ", retire",
+        "dead.tag: failed",
+        "total: 2 washed, 0 already washed, 0 repeated, 3 failed, 0 interrupted, 1 to retire",
+      ]),
+      stderr: lines_of([
+        "linentag: dead.tag: {no_record}",
+        "linentag: short.tag: not a linen tag image: it isn't 32 bytes long",
+        "linentag: dead.tag: {no_record}",
+      ]),
+    }
+  })
+}
+
+test "a quiet load reports a disk that fails at any byte just as a plain one does" with scenarios {
+  good_syncs = each(0..=10)
+  with_load(() => {
+    machine = scenarios.main_host()
+    machine.set_disk_fault(:error_after(good_syncs))
+    plain = wash("a.tag b.tag")
+    written = read_file_bytes("a.tag")
+    expect plain.exit_code == if good_syncs == 0 { 1 } else { 3 }
+
+    machine.set_disk_fault(:ok)
+    write_file("a.tag", bytes_of(a_hex))
+    machine.set_disk_fault(:error_after(good_syncs))
+    expect wash("a.tag b.tag --quiet") == plain
+    expect read_file_bytes("a.tag") == written
+  })
+}
+
+test "a quiet load says so if its total is lost" with scenarios {
+  with_load(() => {
+    process = scenarios.start_command("wash a.tag --date 2027-01-06 --quiet")
+    process.close_output()
+    expect process.wait_for_exit(1m) == 4
+    expect process.stderr().starts_with("linentag: finished the load, but couldn't print all of it")
+    expect washes_in("a.tag") == 47
+  })
+}
+
+test "a quiet load says that it has waited long for a lock" with scenarios {
+  with_load(() => {
+    (_, waited) = sim.pause_at_file_operation(
+      20,
+      1m,
+      () => run_command("update a.tag --date 2027-01-06"),
+      _ => wash("a.tag --quiet"),
+    )
+
+    outcome = waited else panic("the update ended too soon")
+    expect outcome.exit_code == 0 and outcome.stderr.starts_with("waiting for the lock on a.tag")
+    expect washes_in("a.tag") == 48
+  })
+}
+
+test "only wash takes --quiet, and it still reports a bad argument" with scenarios {
+  (command, complaint) = each(
+    ("update a.tag --date 2027-01-06", "--quiet"),
+    ("decode a.tag", "--quiet"),
+    (create_new, "--quiet"),
+    ("wash a.tag --limit 0", "--limit"),
+    ("wash a.tag --date 1999-12-31", "a tag can only hold a date from"),
+  )
+
+  with_load(() => {
+    outcome = run_command("{command} --quiet")
+    expect outcome.exit_code == 2 and outcome.stdout == "" and outcome.stderr.contains(complaint)
+    expect read_file_bytes("a.tag") == bytes_of(a_hex) and read_file_bytes("new") is none
+  })
+}

@@ -27,6 +27,10 @@ fn is_to_retire(outcome: Outcome, limit: Limit?) -> Bool {
     and washes >= most
 }
 
+pub fn needs_action(outcome: Outcome, limit: Limit?) -> Bool {
+  outcome is :failed | :interrupted(_) or is_to_retire(outcome, limit)
+}
+
 pub fn line(name: Str, outcome: Outcome, limit: Limit?) -> Text {
   text = match outcome {
     :washed(item, washes) => "{name}: washed, {describe(item, washes)}"
