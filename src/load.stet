@@ -10,15 +10,16 @@ import ./tally { Limit, Outcome, Tally }
 import ./update
 
 // Prints a line for each file and then the total, and returns the exit code. A quiet load leaves
-// out the lines of files that need no action.
+// out the lines of files that need no action, and the warnings of its date.
 pub fn wash(files: [cli.File], day: u16, is_resumed: Bool, limit: Limit?, is_quiet: Bool) -> u8 {
   // Every file gets its turn, in order, whatever became of the others.
   claim succeeds and wash_file.calls.size == files.size
-  claim before wash_file(path, _, its_day, resumes, _) {
+  claim before wash_file(path, _, its_day, resumes, quiet, _) {
     files.get(wash_file.calls.size) is some(file)
       and path == file.path()
       and its_day == day
       and resumes == is_resumed
+      and quiet == is_quiet
   }
 
   claim never uses files except [wash_file]
@@ -74,7 +75,7 @@ pub fn wash(files: [cli.File], day: u16, is_resumed: Bool, limit: Limit?, is_qui
     invariant (lost is not none) == (io.write_stdout failed _)
 
     name = on_one_line(file.text())
-    outcome = wash_file(file.path(), name, day, is_resumed, first_names)
+    outcome = wash_file(file.path(), name, day, is_resumed, is_quiet, first_names)
     if outcome is :washed(item, _) | :already_washed(item, _) | :interrupted(item) {
       first_names[item] = name
     }
@@ -100,6 +101,7 @@ fn wash_file(
   name: Str,
   day: u16,
   is_resumed: Bool,
+  is_quiet: Bool,
   first_names: Map<u64, Text>,
 ) -> Outcome {
   claim never panics
@@ -107,11 +109,12 @@ fn wash_file(
   claim tag_file.lock(path) called and tag_file.lock.calls.size == 1
 
   // The named file is washed at most once, and never if it's a repeat or is already washed.
-  claim before tag_file.add_wash(locked, its_day, named) {
+  claim before tag_file.add_wash(locked, its_day, named, quiet) {
     (any tag_file.lock returned found { found.image == locked.image })
       and locked.path == path
       and its_day == day
       and named == name
+      and quiet == is_quiet
       and not first_names.has(tag.item(locked.image))
       and not (is_resumed and tag.is_washed_on(locked.image, day))
       and tag_file.add_wash never called
@@ -150,7 +153,7 @@ fn wash_file(
     return :already_washed(item, found.record.washes)
   }
 
-  image = tag_file.add_wash(locked, day, name) catch failure {
+  image = tag_file.add_wash(locked, day, name, is_quiet) catch failure {
     return match failure {
       Problem(problem) => give_up(name, problem.message)
       io.Error(e) => give_up(name, "{e.reason}")

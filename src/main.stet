@@ -112,7 +112,7 @@ fn run(command: Command) -> u8 {
     tag_file.add_wash called or day_to_record failed _ or tag_file.lock failed _
   }
 
-  claim before tag_file.add_wash(locked, day, name) {
+  claim before tag_file.add_wash(locked, day, name, is_quiet) {
     command is :wash(_)
       or (command is :update(file, options)
         and locked.path == file.path()
@@ -120,6 +120,7 @@ fn run(command: Command) -> u8 {
         and last day_to_record(options.date) returned chosen
         and day == chosen
         and name is none
+        and not is_quiet
         and tag_file.add_wash never called)
   }
 

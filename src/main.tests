@@ -998,6 +998,44 @@ test "a quiet load reports a disk that fails at any byte just as a plain one doe
   })
 }
 
+test "a late load that goes well prints just its total if it's quiet" with scenarios {
+  with_load(() => {
+    expect wash("c.tag a.tag b.tag").exit_code == 0
+    expect run_command("wash a.tag c.tag --date 2027-01-04 --quiet") == CommandResult {
+      stdout: "total: 2 washed, 0 already washed, 0 repeated, 0 failed, 0 interrupted\n",
+    }
+
+    expect run_command("decode a.tag") == CommandResult {
+      stdout: "item: 4C494E454E30303F\nwashes: 48\ndate: 2027-01-04\n"
+        + "record A: spare, sequence 16\nrecord B: trusted, sequence 17\n",
+    }
+
+    // Without --quiet, the date is still remarked on.
+    expect wash("a.tag").exit_code == 0
+    expect run_command("wash a.tag ./a.tag --date 2027-01-04") == CommandResult {
+      stdout: lines_of([
+        "a.tag: washed, item 4C494E454E30303F, washes 50",
+        "./a.tag: repeat of a.tag",
+        "total: 1 washed, 0 already washed, 1 repeated, 0 failed, 0 interrupted",
+      ]),
+      stderr: "linentag: warning: a.tag: 2027-01-04 is before the tag's last date, 2027-01-06\n",
+    }
+  })
+}
+
+test "a quiet load still warns before it writes over a bad record, but not of the date"
+    with scenarios {
+  (first_byte, state) = each(("0f", "damaged"), ("ff", "blank or unfinished"))
+  with_load(() => {
+    write_file("a.tag", bytes_of(worn_hex[..46] + first_byte + worn_hex[48..]))
+    write_file("new.tag", tag.create(1, 0, 9867))
+    expect run_command("wash a.tag new.tag b.tag --date 2026-01-06 --quiet") == CommandResult {
+      stdout: "total: 3 washed, 0 already washed, 0 repeated, 0 failed, 0 interrupted\n",
+      stderr: "linentag: warning: a.tag: record B is {state}, so the count may be short\n",
+    }
+  })
+}
+
 test "a quiet load says so if its total is lost" with scenarios {
   with_load(() => {
     process = scenarios.start_command("wash a.tag --date 2027-01-06 --quiet")

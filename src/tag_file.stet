@@ -65,8 +65,8 @@ pub fn lock(path: Path) -> Locked {
 }
 
 // Prints any warnings, adds one wash in place, as on a real tag, and returns the new image. The
-// warnings carry the name, if there is one.
-pub fn add_wash(take locked: Locked, day: u16, name: Str? = none) -> Image {
+// warnings carry the name, if there is one. A quiet wash doesn't warn of its date.
+pub fn add_wash(take locked: Locked, day: u16, name: Str? = none, is_quiet: Bool = false) -> Image {
   // No other file is opened, and the lock isn't given back early.
   claim never uses files except [io.stat, io.File.stat, read_image, io.File.write_at, io.File.sync]
 
@@ -125,12 +125,12 @@ pub fn add_wash(take locked: Locked, day: u16, name: Str? = none) -> Image {
   // The warnings for the planned wash all come before the first write, and there are no others.
   claim before io.File.write_at(_, _, _) {
     last update.plan(original, _) returned _
-      and warning.print.calls.size == warning.for_wash(original, day).size
+      and warning.print.calls.size == warning.for_wash(original, day, is_quiet).size
   }
 
   claim before warning.print(due, named) {
     last update.plan(original, _) returned _
-      and warning.for_wash(original, day).get(warning.print.calls.size) == due
+      and warning.for_wash(original, day, is_quiet).get(warning.print.calls.size) == due
       and named == name
       and io.File.write_at never called
   }
@@ -155,7 +155,7 @@ pub fn add_wash(take locked: Locked, day: u16, name: Str? = none) -> Image {
   writes = update.plan(image, day)
 
   // Under the lock, an unfinished record can't be the work of an update that's still running.
-  warnings = warning.for_wash(image, day)
+  warnings = warning.for_wash(image, day, is_quiet)
   for done, due in warnings {
     invariant warning.print.calls.size == done
     invariant if done > 0 { warning.print(warnings[0]) returned _ }

@@ -8,12 +8,13 @@ import ./update
 
 pub type Warning = damaged(Slot) | unfinished(Slot) | earlier_date(day: u16, last_day: u16)
 
-// Returns the warnings for a wash of this tag on this day, in the order that they're printed.
-pub fn for_wash(image: Image, day: u16) -> List<Warning> {
+// Returns the warnings for a wash of this tag on this day, in the order that they're printed. A
+// quiet wash is still warned of a bad record, since it wipes out the only sign of a short count.
+pub fn for_wash(image: Image, day: u16, is_quiet: Bool = false) -> List<Warning> {
   claim if tag.trusted(image) is some(trusted) {
     result
       == due_for_record(image, if trusted.slot == :a { :b } else { :a })
-        + due_for_date(day, trusted.record.day)
+        + due_for_date(day, trusted.record.day, is_quiet)
   }
 
   current = tag.trusted(image) else return []
@@ -24,7 +25,10 @@ pub fn for_wash(image: Image, day: u16) -> List<Warning> {
     :unfinished => if tag.is_new(image) { [] } else { [:unfinished(spare)] }
   }
 
-  if day < current.record.day { warnings.push(:earlier_date(day, current.record.day)) }
+  if not is_quiet and day < current.record.day {
+    warnings.push(:earlier_date(day, current.record.day))
+  }
+
   warnings
 }
 
@@ -57,8 +61,12 @@ spec fn due_for_record(image: Image, spare: Slot) -> [Warning] {
   }
 }
 
-spec fn due_for_date(day: u16, last_day: u16) -> [Warning] {
-  if days.to_date(day) < days.to_date(last_day) { [:earlier_date(day, last_day)] } else { [] }
+spec fn due_for_date(day: u16, last_day: u16, is_quiet: Bool) -> [Warning] {
+  if is_quiet or days.to_date(day) >= days.to_date(last_day) {
+    []
+  } else {
+    [:earlier_date(day, last_day)]
+  }
 }
 
 spec fn is_line_for(line: Str, warning: Warning, name: Str?) -> Bool {
