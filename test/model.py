@@ -51,7 +51,7 @@ def trusted(image):
     return a or b
 
 
-def warnings(image, day):
+def warnings(image, day, quiet=False):
     """Returns what an update of this image prints to standard error, if it isn't refused."""
     sequence, _, last_day = trusted(image)
     lines = []
@@ -61,7 +61,7 @@ def warnings(image, day):
                 lines.append(f"record {letter} is damaged, so the count may be short")
         elif (letter, raw, sequence) != ("B", b"\xff" * 9, 0):
             lines.append(f"record {letter} is blank or unfinished, so the count may be short")
-    if day < last_day:
+    if day < last_day and not quiet:
         lines.append(f"{date(day)} is before the tag's last date, {date(last_day)}")
     return "".join(f"linentag: warning: {line}\n" for line in lines)
 
@@ -186,7 +186,7 @@ def test_file_overwritten_while_a_warning_waits():
     assert TAG.read_bytes() == other
 
 
-def load(names, files, day, limit, resume):
+def load(names, files, day, limit, resume, quiet):
     """Returns a load's lines and warnings, and washes `files`, which maps real paths to images."""
     lines, warned, firsts, retired = [], "", {}, 0
     counts = dict.fromkeys(["washed", "already washed", "repeated", "failed", "interrupted"], 0)
@@ -207,7 +207,7 @@ def load(names, files, day, limit, resume):
             kind = line = "failed"
         else:
             kind = "washed"
-            warned += warnings(image, day).replace("warning:", f"warning: {name}:")
+            warned += warnings(image, day, quiet).replace("warning:", f"warning: {name}:")
             at = 23 if image[14:23] == record(sequence, washes, last_day) else 14
             washes += 1
             files[path] = image[:at] + record((sequence + 1) % 255, washes, day) + image[at + 9 :]
@@ -219,10 +219,28 @@ def load(names, files, day, limit, resume):
                 line += ", retire"
                 retired += 1
         counts[kind] += 1
-        lines.append(f"{name}: {line}")
+        if not quiet or line.endswith(("failed", "retire")):
+            lines.append(f"{name}: {line}")
 
     total = ", ".join(f"{count} {kind}" for kind, count in counts.items())
     return lines + [f"total: {total}" + (f", {retired} to retire" if limit else "")], warned
+
+
+def check_load(names, files, limit, resume, quiet):
+    """Compares a load of `files` with the model's, and returns what --quiet mustn't change."""
+    for path, image in files.items():
+        Path(path).write_bytes(image)
+    options = ["--resume"] * resume + ["--quiet"] * quiet + (["--limit", str(limit)] if limit else [])
+    outcome = run("wash", *names, "--date", date(1), *options)
+    lines, warned = load(names, files, 1, limit, resume, quiet)
+    failed = [line.split(": ")[0] for line in lines if line.endswith(": failed")]
+    errors = outcome.stderr.splitlines(keepends=True)
+    reasons = [line for line in errors if "warning" not in line]
+    assert (outcome.returncode, outcome.stdout.splitlines()) == (int(bool(failed)), lines), outcome
+    assert "".join(line for line in errors if "warning" in line) == warned, outcome
+    assert [line.split(": ")[1] for line in reasons] == failed, outcome
+    assert {path: Path(path).read_bytes() for path in files} == files, outcome
+    return files, lines[-1], outcome.returncode, reasons
 
 
 def test_random_loads():
@@ -240,21 +258,14 @@ def test_random_loads():
                 image += rng.choice([record(sequence, washes, rng.randrange(3))] * 4 + [b"\xff" * 9])
             if rng.randrange(3) == 0:
                 image[rng.randrange(32)] ^= 1
-            Path(name).write_bytes(image)
             files[os.path.realpath(name)] = bytes(image)
 
         names = rng.choices(tags * 3 + ["./1.tag", "link.tag", "folder", "pipe", "missing"], k=6)
         limit = rng.choice([None, 1, 40, 41, 65535])
         for resume in [rng.randrange(2), True]:
-            options = ["--resume"] * resume + (["--limit", str(limit)] if limit else [])
-            outcome = run("wash", *names, "--date", date(1), *options)
-            lines, warned = load(names, files, 1, limit, resume)
-            failed = [line.split(": ")[0] for line in lines if line.endswith(": failed")]
-            errors = outcome.stderr.splitlines(keepends=True)
-            assert (outcome.returncode, outcome.stdout.splitlines()) == (int(bool(failed)), lines), outcome
-            assert "".join(line for line in errors if "warning" in line) == warned, outcome
-            assert [line.split(": ")[1] for line in errors if "warning" not in line] == failed, outcome
-            assert {path: Path(path).read_bytes() for path in files} == files, outcome
+            # Both loads start from the same images.
+            plain = check_load(names, dict(files), limit, resume, quiet=False)
+            assert check_load(names, files, limit, resume, quiet=True) == plain, names
 
 
 def new_tags(count):
@@ -282,11 +293,11 @@ def test_odd_names():
         assert reason == b"linentag: " + long_name + b": the path or the operation is invalid"
 
 
-def test_each_line_comes_as_its_file_is_done():
+def test_each_line_comes_as_its_file_is_done(*options):
     first, second = new_tags(2)
     with open(second) as held:
         fcntl.flock(held, fcntl.LOCK_EX)
-        process = subprocess.Popen([PROGRAM, "wash", first, second], stdout=PIPE, text=True)
+        process = subprocess.Popen([PROGRAM, "wash", first, second, *options], stdout=PIPE, text=True)
         assert select.select([process.stdout], [], [], 30)[0], "the first line never came"
         assert process.stdout.readline().startswith(f"{first}: washed")
 
@@ -339,6 +350,17 @@ def test_largest_load_killed_and_resumed():
     assert washes_in(names) == [1] * 10_000
 
 
+def test_largest_quiet_load_entered_late():
+    names = new_tags(10_000)
+    run("update", names[5000], "--date", date(1), check=True)
+    outcome = run("wash", *names, "--date", date(0), "--limit", "2", "--quiet", check=True)
+    assert outcome.stderr == "" and outcome.stdout.splitlines() == [
+        "load5000.tag: washed, item 0000000000001388, washes 2, retire",
+        "total: 10000 washed, 0 already washed, 0 repeated, 0 failed, 0 interrupted, 1 to retire",
+    ], outcome
+    assert washes_in(names) == [1] * 5000 + [2] + [1] * 4999
+
+
 test_washes_past_the_wrap()
 test_damaged_images()
 test_real_writes_cut_at_each_byte()
@@ -348,6 +370,7 @@ test_file_overwritten_while_a_warning_waits()
 test_random_loads()
 test_odd_names()
 test_each_line_comes_as_its_file_is_done()
+test_each_line_comes_as_its_file_is_done("--quiet", "--limit", "1")
 test_loads_whose_output_is_lost()
 test_loads_at_once()
 
@@ -355,3 +378,4 @@ test_loads_at_once()
 with tempfile.TemporaryDirectory(dir="/dev/shm" if os.access("/dev/shm", os.W_OK) else None) as folder:
     os.chdir(folder)
     test_largest_load_killed_and_resumed()
+    test_largest_quiet_load_entered_late()
