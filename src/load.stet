@@ -41,6 +41,14 @@ pub fn wash(files: [cli.File], day: u16, is_resumed: Bool, limit: Limit?, is_qui
     }
   }
 
+  // A file that has to be acted on is never hidden, nor is any file of a load that isn't quiet.
+  claim after wash_file(_, name) returned outcome {
+    if not is_quiet or is_urgent(outcome, limit) { has_line(name, outcome, limit) }
+  }
+
+  // A quiet load has a line for no other.
+  claim before tally.line(_, outcome, _) { not is_quiet or is_urgent(outcome, limit) }
+
   claim result
     == if wash_file returned :interrupted(_) {
       3
@@ -69,6 +77,10 @@ pub fn wash(files: [cli.File], day: u16, is_resumed: Bool, limit: Limit?, is_qui
       if past is :already_washed(item, _) { first_names.has(item) }
     }
 
+    invariant after wash_file(_, past_name) returned past {
+      if not is_quiet or is_urgent(past, limit) { has_line(past_name, past, limit) }
+    }
+
     invariant counts.interrupted >= 0 and counts.failed >= 0
     invariant (counts.interrupted > 0) == (wash_file returned :interrupted(_))
     invariant (counts.failed > 0) == (wash_file returned :failed)
@@ -92,6 +104,22 @@ pub fn wash(files: [cli.File], day: u16, is_resumed: Bool, limit: Limit?, is_qui
   }
 
   counts.exit_code(lost is not none)
+}
+
+// The file failed or was interrupted, or its item is to retire.
+spec fn is_urgent(outcome: Outcome, limit: Limit?) -> Bool {
+  match outcome {
+    :failed | :interrupted(_) => true
+    :washed(_, washes) | :already_washed(_, washes) => limit is some(most) and most <= washes
+    :repeat(_) => false
+  }
+}
+
+// This file's line has been sent to standard output, though it may have been lost there.
+spec fn has_line(name: Str, outcome: Outcome, limit: Limit?) -> Bool {
+  any tally.line(named, shown, its_limit) returned line {
+    named == name and shown == outcome and its_limit == limit and print_line(line) called
+  }
 }
 
 // `first_names` has the items that have had their turn, each with its file's name. The file's lock
@@ -205,6 +233,10 @@ fn give_up(name: Str, reason: Str) -> Outcome {
 fn print_reason(name: Str, reason: Str) { io.print_error("linentag: {name}: {reason}") }
 
 // A name is printed with the bytes that were typed, even if they aren't UTF-8.
-fn print_line(line: Str) { io.write_stdout(system.raw_name_bytes("{line}\n")) }
+fn print_line(line: Str) {
+  claim io.write_stdout called
+
+  io.write_stdout(system.raw_name_bytes("{line}\n"))
+}
 
 fn on_one_line(name: Str) -> Text { name.replace("\n", "\\x0a").replace("\r", "\\x0d") }
