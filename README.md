@@ -54,10 +54,11 @@ and all nine bytes of record B are `FF`. So a record B that's wiped to `FF` besi
 like a new tag's, and a wash that was lost with it goes unreported.
 
 ## Washing a load
-    linentag wash FILE... [--date YYYY-MM-DD] [--limit N] [--resume]
+    linentag wash FILE... [--date YYYY-MM-DD] [--limit N] [--resume] [--quiet]
 
-The whole load has one date, chosen as for `update`. Files are taken in the order given. Each gets one
-line, with its name as typed, as soon as it's done, and a total comes last:
+The whole load has one date, chosen as for `update`. Files are taken in the order given. Unless the
+load is [quiet](#a-quiet-load), each gets one line, with its name as typed, as soon as it's done. A
+total comes last:
 
     a.tag: washed, item E004015012345678, washes 150, retire
     b.tag: already washed, item E004015012345679, washes 41
@@ -95,11 +96,31 @@ above that, and its wash is still recorded. Without `--limit`, the total leaves 
 | 0 | Done |
 
 Without `--resume`, a second load on the same day is a second wash. So after a load is cut off, run it
-again with `--resume` and the same date, which takes `--date` if midnight has passed. There are two
+again with `--resume` and the same date, which takes `--date` if midnight has passed. There are three
 limits:
 - `--resume` can't tell this load's wash from an earlier one on the same day, and skips both.
 - Of two files with one identity, the first is washed, whatever their counts. That goes for a resumed
-  load too, even if the first file failed before and the second was washed in its place.
+  load too, even if the first file failed before and the second was washed in its place. `--resume`
+  doesn't look ahead for copies, so the two may each get one wash, in separate runs.
+- `--resume` doesn't write to a tag that it finds already washed. If that wash's last sync failed or
+  was killed, it may be only in memory, and a power cut can still undo it.
+
+### A quiet load
+With `--quiet`, a file gets its line only if it failed, was interrupted or is marked `retire`. The total
+is always printed, and counts every file. The tags and the exit code are the same as without it.
+
+    $ tmp/linentag wash *.tag --limit 150 --quiet
+    a.tag: washed, item E004015012345678, washes 150, retire
+    linentag: d.tag: no such file or folder
+    d.tag: failed
+    total: 497 washed, 0 already washed, 2 repeated, 1 failed, 0 interrupted, 1 to retire
+
+There's no warning of a date that's before a tag's last, so a late load that goes well prints only its
+total. Standard error still gives the reason for a failure or an interruption, and reports a long wait
+for a lock, a bad argument and lost output.
+
+It also still warns of a damaged or unfinished record that's about to be written over. After the wash,
+nothing else would show that the item's count may be short.
 
 ## What's proved
 Of the format, for any 32 bytes:
@@ -140,12 +161,16 @@ Of one run of `wash`, once its arguments have been read:
   turn can panic.
 - The four rules above decide each file's outcome, from the image that was read under its lock.
 - A wash is written, synced, checked and warned of just as an update's is, with a name in each warning.
+  With `--quiet`, the date's warning is left out, and no other.
 - A file whose outcome is `washed` was read back with exactly one more wash, and that's the count
   that it's given. One that's neither washed nor interrupted gets no byte of a new record.
 - No wash is begun for an identity that has been washed, found already washed or interrupted.
 - The exit code is the table's.
+- All of that holds with or without `--quiet`. With it, a line is made and sent to be printed for just
+  the files that failed, were interrupted or have a count at or above `--limit`. Without it, every
+  file's is.
 
-Turning those outcomes into lines, with the right names, is only tested.
+The words and names in those lines, and the total, are only tested.
 
 ## Where the proofs stop
 They end at the standard library's calls for arguments, files, output, dates and time zones, and
@@ -179,6 +204,7 @@ the trusted one again. Its value is the same, and the update then stops.
   each tag once between them.
 - A load's lines, reasons, `retire` marks and total, and that each line comes as its file is done.
   test/model.py compares random loads with a second implementation.
+- That the same load, with and without `--quiet`, gives the same bytes, total, reasons and exit code.
 - How arguments are read, including `--item`'s hex digits, and that a command with no `--date`
   isn't refused without cause.
 - The error messages, and which refusals exit with 1 and which with 2.
