@@ -123,6 +123,8 @@ It also still warns of a damaged or unfinished record that's about to be written
 nothing else would show that the item's count may be short.
 
 ## What's proved
+An update's *plan* is the ten one-byte writes that record a wash, in FORMAT.md's order.
+
 Of the format, for any 32 bytes:
 - Reading picks the newest intact record, even after the sequence number has wrapped, and A in a
   tie. It picks none exactly when neither is intact.
@@ -133,21 +135,22 @@ Of the format, for any 32 bytes:
 - A new image reads back with its identity, count and day.
 - A tag that's just as `create` or a finished plan left it gets no warning for a wash on the same
   day or a later one.
-- By `--resume`'s rule, a tag is already washed on a day once that day's plan has finished. A plan
-  that's cut off never makes it so.
+- `--resume` recognizes a finished wash if it's the last one written to the tag, and never takes a
+  plan that was cut off for a wash. It doesn't recognize an earlier wash. So if a tag gets a wash with
+  another date before its load is resumed, that load counts twice ([REVIEWS.md](REVIEWS.md), bug 1).
 - The code that parses images, plans updates, keeps them in files and formats them can't panic.
 
 Of the commands, once their arguments have been read:
 - If the named file's size, first two bytes and identity are right, `decode` prints the trusted
-  record's count and date, and exits with 0. If neither record is intact it says so, prints no count
-  or date, and exits with 1. It changes no file.
+  record's count and date, and exits with 0. If neither record is intact it shows each as damaged or
+  unfinished, prints no count or date, and exits with 1. It changes no file.
 - `update` takes an exclusive lock on the named file before it reads it, and plans one wash for that
   image. The day is `--date`, or else the clock's date in the local time zone.
 - Apart from one byte that it first rewrites unchanged, `update` writes just the plan's bytes, in
   order. After each it syncs the file and reads it back. It stops at the first failure, or if the
   file holds anything but what it expects, or no longer has that name.
-- Before it writes anything, `update` gives exactly the warnings above for the image that it read
-  under the lock, in that order and those words. So it never writes over a damaged or unfinished
+- Before it writes anything, `update` gives exactly the [warnings](#warnings) that are due for the image
+  that it read, in that order and those words. So it never writes over a damaged or unfinished
   record without one, apart from a new tag's. It then checks the file again before it writes.
 - `create`, `decode` and an update that's refused before it has a plan give none of these warnings.
 - `update` exits with 0 or 4 only when the whole plan has been written, synced and read back. If it
@@ -159,18 +162,19 @@ Of the commands, once their arguments have been read:
 Of one run of `wash`, once its arguments have been read:
 - Every file gets one turn, in order and with the same day, whatever became of the others. No file's
   turn can panic.
-- The four rules above decide each file's outcome, from the image that was read under its lock.
-- A wash is written, synced, checked and warned of just as an update's is, with a name in each warning.
-  With `--quiet`, the date's warning is left out, and no other.
-- A file whose outcome is `washed` was read back with exactly one more wash, and that's the count
-  that it's given. One that's neither washed nor interrupted gets no byte of a new record.
+- The [four rules](#washing-a-load) decide what becomes of each file, from the image that was read under
+  its lock. One part is only tested: that a file which is skipped as a repeat really is one.
+- A wash is written, synced, checked and warned of just as an update's is. With `--quiet`, the date's
+  warning is left out, and no other.
+- A file that counts as washed was read back with exactly one more wash. One that's neither washed nor
+  interrupted gets no byte of a new record.
 - No wash is begun for an identity that has been washed, found already washed or interrupted.
-- The exit code is the table's.
-- All of that holds with or without `--quiet`. With it, a line is made and sent to be printed for just
-  the files that failed, were interrupted or have a count at or above `--limit`. Without it, every
-  file's is.
+- The exit code is 3 if a file was interrupted, else 1 if one failed, else 4 if output was lost, else 0.
+- All of that holds with or without `--quiet`. With it, a file is chosen for a line exactly when it
+  failed, was interrupted or is to retire. Without it, every file is.
 
-The words and names in those lines, and the total, are only tested.
+Printing the chosen lines is only tested. So are their words, counts and `retire` marks, the file
+names in lines and warnings, and the total.
 
 ## Where the proofs stop
 They end at the standard library's calls for arguments, files, output, dates and time zones, and
@@ -198,8 +202,8 @@ the trusted one again. Its value is the same, and the update then stops.
   `create` never overwrites a file.
 - That updates at once never warn of each other's half-written record, and that a warning which
   can't be printed changes neither the tag nor the exit code.
-- That a load which is cut off and resumed gives each tag one wash, with the same simulated faults, and
-  with a real kill in a load of 10,000 files.
+- That a load which is cut off and resumed gives each tag one wash, if it has had no other wash in
+  between. That runs with the same simulated faults, and with a real kill in a load of 10,000 files.
 - That loads at once all finish and count, even in opposite orders, and that with `--resume` they wash
   each tag once between them.
 - A load's lines, reasons, `retire` marks and total, and that each line comes as its file is done.
@@ -207,7 +211,7 @@ the trusted one again. Its value is the same, and the update then stops.
 - That the same load, with and without `--quiet`, gives the same bytes, total, reasons and exit code.
 - How arguments are read, including `--item`'s hex digits, and that a command with no `--date`
   isn't refused without cause.
-- The error messages, and which refusals exit with 1 and which with 2.
+- That error messages are printed, what they say, and which refusals exit with 1 and which with 2.
 - That the layout is FORMAT.md's, by comparison with a second implementation in test/model.py.
 - That a record with any one byte changed is never trusted. Wider damage can match the checksum by
   chance, about once in four billion times. A forged record is trusted, and so is one that's copied
