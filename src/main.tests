@@ -841,6 +841,89 @@ test "an already washed tag gets no warning, is left alone and makes a repeat" w
   })
 }
 
+test "a resumed load doesn't count twice after a load with another date" with scenarios {
+  other_date = each("2027-01-04", "2027-01-06")
+  with_load(() => {
+    write_file("a.tag", tag.create(0xa, 147, 9862))
+    expect run_command("wash a.tag --date 2027-01-05").exit_code == 0
+    expect run_command("wash a.tag --date {other_date}").exit_code == 0
+    washed = read_file_bytes("a.tag")
+    expect run_command("wash a.tag b.tag --date 2027-01-05 --resume --limit 150") == CommandResult {
+      stdout: lines_of([
+        "a.tag: already washed, item 000000000000000A, washes 149",
+        b_washed,
+        "total: 1 washed, 1 already washed, 0 repeated, 0 failed, 0 interrupted, 0 to retire",
+      ]),
+    }
+
+    expect read_file_bytes("a.tag") == washed
+  })
+}
+
+test "a tag whose spare record has the load's date is shown with its trusted count" with scenarios {
+  with_tool(() => {
+    for (name, hex) in [
+      ("a.tag", "4c014c494e454e303002147f5d77" + "27002f267565630343" + "280030267669402165"),
+      ("b.tag", "4c014c494e454e30301e007e0138" + "12003d26746407733d" + "11003c26755562534c"),
+      ("c.tag", "4c014c494e454e30302358164d29" + "53001f26703d305453" + "5400202673392e7b54"),
+    ] {
+      write_file(name, bytes_of(hex))
+    }
+
+    expect run_command("wash a.tag b.tag c.tag a.tag --date 2026-12-15 --limit 61 --resume")
+      == CommandResult {
+        stdout: lines_of([
+          "a.tag: already washed, item 4C494E454E303002, washes 48",
+          "b.tag: already washed, item 4C494E454E30301E, washes 61, retire",
+          "c.tag: washed, item 4C494E454E303023, washes 33",
+          "a.tag: repeat of a.tag",
+          "total: 1 washed, 2 already washed, 1 repeated, 0 failed, 0 interrupted, 1 to retire",
+        ]),
+      }
+
+    expect run_command("decode a.tag") == CommandResult {
+      stdout: "item: 4C494E454E303002\nwashes: 48\ndate: 2026-12-16\n"
+        + "record A: spare, sequence 39\nrecord B: trusted, sequence 40\n",
+    }
+
+    // Without --resume, both are washed again.
+    expect run_command("wash a.tag b.tag --date 2026-12-15") == CommandResult {
+      stdout: lines_of([
+        "a.tag: washed, item 4C494E454E303002, washes 49",
+        "b.tag: washed, item 4C494E454E30301E, washes 62",
+        "total: 2 washed, 0 already washed, 0 repeated, 0 failed, 0 interrupted",
+      ]),
+      stderr: "linentag: warning: a.tag: 2026-12-15 is before the tag's last date, 2026-12-16\n",
+    }
+  })
+}
+
+test "a spare record with sequence 0 is a creation if it's A, and a wash if it's B" with scenarios {
+  with_tool(() => {
+    for (name, hex) in [
+      ("created.tag", "4c014c494e454e30303f4c171166" + "00001626753d382e48" + "01001726787f2b1172"),
+      ("wrapped.tag", "4c014c494e454e30304f1c12605a" + "01001726787f2b1172" + "00001626753d382e48"),
+      ("twice.tag", "4c014c494e454e30305308133c15" + "0f007726766f744934" + "10007826786120235d"),
+    ] {
+      write_file(name, bytes_of(hex))
+    }
+
+    expect run_command("wash created.tag wrapped.tag twice.tag --date 2026-12-15 --resume")
+      == CommandResult {
+        stdout: lines_of([
+          "created.tag: washed, item 4C494E454E30303F, washes 24",
+          "wrapped.tag: already washed, item 4C494E454E30304F, washes 23",
+          "twice.tag: washed, item 4C494E454E303053, washes 121",
+          "total: 2 washed, 1 already washed, 0 repeated, 0 failed, 0 interrupted",
+        ]),
+        stderr: lines_of([
+          "linentag: warning: created.tag: 2026-12-15 is before the tag's last date, 2026-12-18",
+          "linentag: warning: twice.tag: 2026-12-15 is before the tag's last date, 2026-12-18",
+        ]),
+      }
+  })
+}
+
 test "two resumed loads at once wash each tag once between them" with scenarios {
   with_load(() => {
     printed = simulate(only: [], () => {
