@@ -41,6 +41,16 @@ pub fn wash(files: [cli.File], day: u16, is_resumed: Bool, limit: Limit?, is_qui
     }
   }
 
+  // A resumed load never washes a tag that has an intact record of a wash on its day. Only record A
+  // with sequence 0 could be anything but a wash.
+  claim before tag_file.add_wash(locked, _, _) {
+    every slot: tag.Slot {
+      if is_resumed and tag.reading(locked.image, slot) is :intact(held) and held.day == day {
+        slot == :a and held.sequence == 0
+      }
+    }
+  }
+
   // A file that has to be acted on is never hidden, nor is any file of a load that isn't quiet.
   claim after wash_file(_, name) returned outcome {
     if not is_quiet or is_urgent(outcome, limit) { has_line(name, outcome, limit) }

@@ -76,6 +76,19 @@ pub proof fn resume_sees_just_finished_washes(image: Image, day: u16) {
   }
 }
 
+// Nor does it repeat one after one more wash on any day, whether that finished or was cut off. The
+// exception is a wash that puts sequence 0 back in record A, as every 510th does.
+pub proof fn resume_sees_past_another_wash(image: Image, day: u16, other_day: u16) {
+  claim if plan(image, day) returns writes
+      and tag.trusted(apply(image, writes)) is some(wash)
+      and (wash.slot == :b or wash.record.sequence != 0)
+      and plan(apply(image, writes), other_day) returns more {
+    every cut in 0..=write_count {
+      tag.is_washed_on(apply(apply(image, writes), more[..cut]), day)
+    }
+  }
+}
+
 // The new image is the same item's, and reads as one more wash than the earlier one, on this day.
 pub spec fn adds_one_wash(earlier: Image, later: Image, day: u16) -> Bool {
   later[..14] == earlier[..14]

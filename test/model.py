@@ -40,15 +40,27 @@ def header(item):
 HEADER = header(0xE004015012345678)
 
 
-def trusted(image):
-    """Returns the trusted record's sequence number, count and day, or None."""
-    a, b = (
+def records(image):
+    """Returns the sequence number, count and day of A and of B, with None for one that isn't intact."""
+    return [
         struct.unpack(">BHH", raw[:5]) if raw[0] != 0xFF and raw == with_checksum(raw[:5]) else None
         for raw in (image[14:23], image[23:32])
-    )
+    ]
+
+
+def trusted(image):
+    """Returns the trusted record, or None."""
+    a, b = records(image)
     if a and b:
         return b if 1 <= (b[0] - a[0]) % 255 <= 127 else a
     return a or b
+
+
+def wash_days(image):
+    """Returns the days on which --resume finds this tag already washed."""
+    a, b = records(image)
+    is_creation = a and a[0] == 0 and not (b and trusted(image) == a)
+    return [held[2] for held in ([b] if is_creation else [a, b]) if held]
 
 
 def warnings(image, day, quiet=False):
@@ -196,12 +208,11 @@ def load(names, files, day, limit, resume, quiet):
         is_good = len(image) == 32 and image[:14] == with_checksum(b"L\1" + image[2:10])
         sequence, washes, last_day = (is_good and trusted(image)) or (None, None, None)
         item = image[2:10].hex().upper()
-        is_creation = sequence == 0 and not trusted(image[:14] + b"\xff" * 9 + image[23:])
         if washes is None:
             kind = line = "failed"
         elif item in firsts:
             kind, line = "repeated", f"repeat of {firsts[item]}"
-        elif resume and last_day == day and not is_creation:
+        elif resume and day in wash_days(image):
             kind = "already washed"
         elif washes == 65535:
             kind = line = "failed"
