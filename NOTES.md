@@ -21,13 +21,16 @@
 8. A healthy tag, washed in date order, never gets a warning.
 9. A warning never changes what's written to the tag.
 10. A load never gives an item more than one wash, even if it's cut off anywhere and run again with
-    `--resume` and the same date. The one exception, which I accept, is that two files with one
-    identity may each get one, in separate runs.
+    `--resume` and the same date. I accept three exceptions:
+    - Two files with one identity may each get one, in separate runs.
+    - A load's wash isn't recognized once its record is damaged or written over, even in part.
+    - Nor is a 510th wash that's taken for the tag's creation.
 11. A file that a load reports as washed has exactly one more wash. Any other is unchanged, unless it's
     reported as interrupted.
 12. A bad tag never keeps the rest of the load from being washed.
 13. `--quiet` never changes what's written to a tag, the total or the exit code.
 14. `--quiet` never hides a file that failed, was interrupted or is to retire.
+15. That 510th aside, `--resume` never washes a tag with an intact record of a wash on the load's date.
 
 Rules 2 to 9 cover each wash in a load, with or without `--quiet`, as they do `update`'s.
 

@@ -72,8 +72,9 @@ The first of these that fits a file decides its line:
 1. `failed`: it can't be opened for an update or read, is malformed, or has no intact record.
 2. `repeat of`: an earlier file with the same identity was washed, already washed or interrupted in
    this run.
-3. `already washed`: you gave `--resume`, and the trusted record has the load's date. But where record
-   A is trusted with sequence 0 and record B isn't intact, that date is taken as the tag's creation.
+3. `already washed`: you gave `--resume`, and either intact record has the load's date. But record A
+   with sequence 0 is taken as the tag's creation, and not a wash, unless it's trusted beside an intact
+   record B. The line and its `retire` mark use the trusted record's count.
 4. Otherwise it's updated as by `update`. It's `washed`, or `interrupted` where `update` would exit
    with 3, or else `failed`, as with a full count.
 
@@ -96,8 +97,12 @@ above that, and its wash is still recorded. Without `--limit`, the total leaves 
 | 0 | Done |
 
 Without `--resume`, a second load on the same day is a second wash. So after a load is cut off, run it
-again with `--resume` and the same date, which takes `--date` if midnight has passed. There are three
+again with `--resume` and the same date, which takes `--date` if midnight has passed. There are five
 limits:
+- A tag holds only two records. A load's wash isn't recognized once its record is damaged or written
+  over, even in part, as it is by the second wash after it. `--resume` then washes the tag again.
+- Every 510th wash since a tag was created puts sequence 0 back in record A. Once record B is newer or
+  isn't intact, that wash is taken for the creation, and `--resume` washes the tag again.
 - `--resume` can't tell this load's wash from an earlier one on the same day, and skips both.
 - Of two files with one identity, the first is washed, whatever their counts. That goes for a resumed
   load too, even if the first file failed before and the second was washed in its place. `--resume`
@@ -136,8 +141,8 @@ Of the format, for any 32 bytes:
 - A tag that's just as `create` or a finished plan left it gets no warning for a wash on the same
   day or a later one.
 - `--resume` recognizes a finished wash if it's the last one written to the tag, and never takes a
-  plan that was cut off for a wash. It doesn't recognize an earlier wash. So if a tag gets a wash with
-  another date before its load is resumed, that load counts twice ([REVIEWS.md](REVIEWS.md), bug 1).
+  plan that was cut off for a wash. Unless it's record A with sequence 0, it still recognizes that wash
+  after one more plan on any day, finished or cut off.
 - The code that parses images, plans updates, keeps them in files and formats them can't panic.
 
 Of the commands, once their arguments have been read:
@@ -169,6 +174,8 @@ Of one run of `wash`, once its arguments have been read:
 - A file that counts as washed was read back with exactly one more wash. One that's neither washed nor
   interrupted gets no byte of a new record.
 - No wash is begun for an identity that has been washed, found already washed or interrupted.
+- With `--resume`, no wash is begun for a tag that has an intact record with the load's date, unless
+  that's record A with sequence 0.
 - The exit code is 3 if a file was interrupted, else 1 if one failed, else 4 if output was lost, else 0.
 - All of that holds with or without `--quiet`. With it, a file is chosen for a line exactly when it
   failed, was interrupted or is to retire. Without it, every file is.
@@ -202,8 +209,8 @@ the trusted one again. Its value is the same, and the update then stops.
   `create` never overwrites a file.
 - That updates at once never warn of each other's half-written record, and that a warning which
   can't be printed changes neither the tag nor the exit code.
-- That a load which is cut off and resumed gives each tag one wash, if it has had no other wash in
-  between. That runs with the same simulated faults, and with a real kill in a load of 10,000 files.
+- That a load which is cut off and resumed gives each tag one wash. That runs with the same simulated
+  faults, and with a real kill in a load of 10,000 files. Another load in between is tried without them.
 - That loads at once all finish and count, even in opposite orders, and that with `--resume` they wash
   each tag once between them.
 - A load's lines, reasons, `retire` marks and total, and that each line comes as its file is done.

@@ -924,6 +924,22 @@ test "a spare record with sequence 0 is a creation if it's A, and a wash if it's
   })
 }
 
+test "a load's wash isn't recognized once its record is written over, even in part" with scenarios {
+  good_syncs = each(1..=10)
+  with_load(() => {
+    expect wash("a.tag").exit_code == 0
+    expect run_command("update a.tag --date 2027-01-07").exit_code == 0
+
+    machine = scenarios.main_host()
+    machine.set_disk_fault(:error_after(good_syncs))
+    expect run_command("update a.tag --date 2027-01-08").exit_code == 3
+    machine.set_disk_fault(:ok)
+
+    expect wash("a.tag --resume").stdout.starts_with("a.tag: washed")
+    expect washes_in("a.tag") == if good_syncs < 10 { 49 } else { 50 }
+  })
+}
+
 test "two resumed loads at once wash each tag once between them" with scenarios {
   with_load(() => {
     printed = simulate(only: [], () => {

@@ -116,16 +116,21 @@ pub fn is_new(image: Image) -> Bool {
     and image[Slot.b.start..].all(byte => byte == record.unfinished_mark)
 }
 
-// The trusted record is of a wash on this day. A first record with nothing intact beside it is
-// taken for the tag's creation, since that's also what a cut first wash leaves.
+// Either record is of a wash on this day.
 pub fn is_washed_on(image: Image, day: u16) -> Bool {
   claim result
-    == (trusted(image) is some(newest)
-      and newest.record.day == day
-      and (newest.slot == :b or newest.record.sequence != 0 or reading(image, :b) is :intact(_)))
+    == (reading(image, :b) is :intact(b) and b.day == day
+      or reading(image, :a) is :intact(a)
+        and a.day == day
+        and (a.sequence != 0 or trusted(image)?.slot == :a and reading(image, :b) is :intact(_)))
 
-  current = trusted(image) else return false
-  is_creation =
-    current.slot == :a and current.record.sequence == 0 and reading(image, :b) is not :intact(_)
-  current.record.day == day and not is_creation
+  Slot.all.any(slot => wash_in(image, slot)?.day == day)
+}
+
+// Returns the slot's record if it's intact and isn't taken for the tag's creation. Every 510th wash
+// puts sequence 0 back in record A, and can only be told apart while it's trusted over record B.
+fn wash_in(image: Image, slot: Slot) -> Record? {
+  :intact(held) = reading(image, slot) else return none
+  if slot == :b or held.sequence != 0 { return held }
+  if trusted(image)?.slot == :a and reading(image, :b) is :intact(_) { held } else { none }
 }

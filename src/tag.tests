@@ -64,15 +64,30 @@ test "a flipped bit in the signature or the identity is refused" {
   }
 }
 
-test "a record's date is a wash's, unless it's A with sequence 0 and B isn't intact" {
+test "a trusted record's date is a wash's, unless it's A with sequence 0 and B isn't intact" {
   sequence = u8(each(0, 1, 254))
   held = Contents.intact(Record { sequence, washes: 40, day: 9867 })
   older = Record { sequence: u8((Int(sequence) + 254) % 255), washes: 39, day: 9866 }
   other = each(Contents.intact(older), Contents.spoiled(older), Contents.noise([0xff; 9]))
   expect is_washed_on(image_of(held, other), 9867) == (sequence != 0 or other is :intact(_))
   expect is_washed_on(image_of(other, held), 9867)
-  for day in [u16(9866), 9868] {
+  for day in [u16(9865), 9868] {
     expect not is_washed_on(image_of(held, other), day)
     expect not is_washed_on(image_of(other, held), day)
   }
+}
+
+test "a spare record's date is a wash's if it's intact, unless it's A with sequence 0" {
+  sequence = u8(each(0, 1, 254))
+  spare = Record { sequence, washes: 39, day: 9866 }
+  newer = Contents.intact(Record {
+    sequence: record.next_sequence(sequence),
+    washes: 40,
+    day: u16(each(9865, 9867)),
+  })
+
+  expect is_washed_on(image_of(:intact(spare), newer), 9866) == (sequence != 0)
+  expect is_washed_on(image_of(newer, :intact(spare)), 9866)
+  expect not is_washed_on(image_of(:spoiled(spare), newer), 9866)
+  expect not is_washed_on(image_of(newer, :spoiled(spare)), 9866)
 }
