@@ -1012,6 +1012,55 @@ test "--limit marks the items to retire, and their washes are still recorded" wi
   })
 }
 
+test "a worn-out repeat is marked to retire, once, and isn't written to" with scenarios {
+  header = "4c014c494e454e30306e507b7004"
+  worn = bytes_of(header + "7b00672672786d6852" + "7c006826742872564a")
+  with_tool(() => {
+    write_file("old.tag", bytes_of(header + "4b0029266c59474d7d" + "4c002a266e072f4e18"))
+    write_file("worn.tag", worn)
+    expect run_command("wash old.tag worn.tag worn.tag --date 2026-12-15 --limit 104 --quiet")
+      == CommandResult {
+        stdout: lines_of([
+          "worn.tag: repeat of old.tag, washes 104, retire",
+          "total: 1 washed, 0 already washed, 2 repeated, 0 failed, 0 interrupted, 1 to retire",
+        ]),
+      }
+
+    resumed = "--date 2026-12-15 --resume"
+    expect run_command("wash old.tag old.tag worn.tag worn.tag --limit 104 {resumed}")
+      == CommandResult {
+        stdout: lines_of([
+          "old.tag: already washed, item 4C494E454E30306E, washes 43",
+          "old.tag: repeat of old.tag",
+          "worn.tag: repeat of old.tag, washes 104, retire",
+          "worn.tag: repeat of old.tag",
+          "total: 0 washed, 1 already washed, 3 repeated, 0 failed, 0 interrupted, 1 to retire",
+        ]),
+      }
+
+    expect run_command("wash old.tag worn.tag --limit 105 {resumed}") == CommandResult {
+      stdout: lines_of([
+        "old.tag: already washed, item 4C494E454E30306E, washes 43",
+        "worn.tag: repeat of old.tag",
+        "total: 0 washed, 1 already washed, 1 repeated, 0 failed, 0 interrupted, 0 to retire",
+      ]),
+    }
+
+    expect read_file_bytes("worn.tag") == worn
+  })
+}
+
+test "a worn-out repeat of an interrupted file is marked to retire" with scenarios {
+  with_load(() => {
+    scenarios.main_host().set_disk_fault(:error_after(5))
+    expect wash("a.tag a.tag a.tag --limit 46 --quiet").stdout == lines_of([
+      "a.tag: interrupted",
+      "a.tag: repeat of a.tag, washes 46, retire",
+      "total: 0 washed, 0 already washed, 2 repeated, 0 failed, 1 interrupted, 1 to retire",
+    ])
+  })
+}
+
 test "--limit takes 1 to 65,535" with scenarios {
   with_load(() => {
     write_file("copy.tag", bytes_of(copy_hex))
