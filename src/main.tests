@@ -1061,6 +1061,39 @@ test "a worn-out repeat of an interrupted file is marked to retire" with scenari
   })
 }
 
+type OneOfThree = u8 where it < 3
+type NearLimit = u16 where 148 <= it <= 151
+type DrawnTag { item: OneOfThree, washes: NearLimit, is_washed_today: Bool }
+
+test "an item is marked to retire once if any of its files is worn out, and otherwise never" (
+  tags: [DrawnTag; 4],
+  is_resumed: Bool,
+  is_quiet: Bool,
+) with scenarios {
+  with_tool(() => {
+    for number, drawn in tags {
+      image = tag.create(drawn.item, drawn.washes - 1, 9860)
+      day = u16(if drawn.is_washed_today { 9867 } else { 9860 })
+      write_file("{number}", update.apply(image, update.plan(image, day)))
+    }
+
+    options = (if is_resumed { " --resume" } else { "" }) + if is_quiet { " --quiet" } else { "" }
+    outcome = wash("0 1 2 1 3 0 --limit 150{options}")
+    expect outcome.exit_code == 0
+
+    // Which items are worn out is judged from the files, and not from the load's lines.
+    marks = outcome.stdout.lines().filter(line => line.ends_with(", retire"))
+    for item in 0..3 {
+      files = [0, 1, 2, 3].filter(number => tags[number].item == item)
+      is_worn_out = files.any(number => washes_in("{number}") >= 150)
+      expect marks.count(line => files.any(number => line.starts_with("{number}: ")))
+        == Int(is_worn_out)
+    }
+
+    expect outcome.stdout.ends_with(", {marks.size} to retire\n")
+  })
+}
+
 test "--limit takes 1 to 65,535" with scenarios {
   with_load(() => {
     write_file("copy.tag", bytes_of(copy_hex))

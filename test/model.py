@@ -200,7 +200,7 @@ def test_file_overwritten_while_a_warning_waits():
 
 def load(names, files, day, limit, resume, quiet):
     """Returns a load's lines and warnings, and washes `files`, which maps real paths to images."""
-    lines, warned, firsts, retired = [], "", {}, 0
+    lines, warned, firsts, retired = [], "", {}, set()
     counts = dict.fromkeys(["washed", "already washed", "repeated", "failed", "interrupted"], 0)
     for name in names:
         path = os.path.realpath(name)
@@ -226,15 +226,15 @@ def load(names, files, day, limit, resume, quiet):
         if kind.endswith("washed"):
             firsts[item] = name
             line = f"{kind}, item {item}, washes {washes}"
-            if limit and washes >= limit:
-                line += ", retire"
-                retired += 1
+        if kind != "failed" and limit and washes >= limit and item not in retired:
+            line += f", washes {washes}, retire" if kind == "repeated" else ", retire"
+            retired.add(item)
         counts[kind] += 1
         if not quiet or line.endswith(("failed", "retire")):
             lines.append(f"{name}: {line}")
 
     total = ", ".join(f"{count} {kind}" for kind, count in counts.items())
-    return lines + [f"total: {total}" + (f", {retired} to retire" if limit else "")], warned
+    return lines + [f"total: {total}" + (f", {len(retired)} to retire" if limit else "")], warned
 
 
 def check_load(names, files, limit, resume, quiet):
