@@ -29,8 +29,10 @@
     reported as interrupted.
 12. A bad tag never keeps the rest of the load from being washed.
 13. `--quiet` never changes what's written to a tag, the total or the exit code.
-14. `--quiet` never hides a file that failed, was interrupted or is to retire.
+14. `--quiet` never hides a file that failed, was interrupted or is marked `retire`.
 15. That 510th aside, `--resume` never washes a tag with an intact record of a wash on the load's date.
+16. An item is marked `retire` exactly once in a run if any of its washed, already washed or repeated
+    files is at or above the limit, and otherwise never.
 
 Rules 2 to 9 cover each wash in a load, with or without `--quiet`, as they do `update`'s.
 

@@ -86,7 +86,12 @@ if its output can't be printed. These lines go to standard error, and name the f
     linentag: d.tag: no such file or folder
 
 `--limit` takes 1 to 65,535. A washed or already washed item is marked `retire` if its count is at or
-above that, and its wash is still recorded. Without `--limit`, the total leaves out its last part.
+above that, and its wash is still recorded. So is a repeat whose own count is, unless its item has
+already been marked in this run. The total counts that file as repeated and to retire:
+
+    worn.tag: repeat of old.tag, washes 150, retire
+
+Without `--limit`, the total leaves out its last part.
 
 | Exit code | The first of these that fits |
 |-:|-|
@@ -176,9 +181,11 @@ Of one run of `wash`, once its arguments have been read:
 - No wash is begun for an identity that has been washed, found already washed or interrupted.
 - With `--resume`, no wash is begun for a tag that has an intact record with the load's date, unless
   that's record A with sequence 0.
+- An item is chosen for a `retire` mark exactly once if any of its washed, already washed or repeated
+  files is at or above the limit, and otherwise never. The mark goes to one of the files that are.
 - The exit code is 3 if a file was interrupted, else 1 if one failed, else 4 if output was lost, else 0.
 - All of that holds with or without `--quiet`. With it, a file is chosen for a line exactly when it
-  failed, was interrupted or is to retire. Without it, every file is.
+  failed, was interrupted or gets that mark. Without it, every file is.
 
 Printing the chosen lines is only tested. So are their words, counts and `retire` marks, the file
 names in lines and warnings, and the total.

@@ -53,11 +53,29 @@ pub fn wash(files: [cli.File], day: u16, is_resumed: Bool, limit: Limit?, is_qui
 
   // A file that has to be acted on is never hidden, nor is any file of a load that isn't quiet.
   claim after wash_file(_, name) returned outcome {
-    if not is_quiet or is_urgent(outcome, limit) { has_line(name, outcome, limit) }
+    if not is_quiet or is_urgent(outcome, limit) { has_line(name, outcome) }
   }
 
-  // A quiet load has a line for no other.
-  claim before tally.line(_, outcome, _) { not is_quiet or is_urgent(outcome, limit) }
+  // A quiet load has a line for no other, unless that line marks its item to retire.
+  claim before tally.line(_, outcome, is_marked) {
+    not is_quiet or is_marked or outcome is :failed | :interrupted(_)
+  }
+
+  // An item is marked if any of its files is at or above the limit.
+  claim every item: u64 {
+    not (any wash_file returned outcome { worn_out_item(outcome, limit) == item })
+      or has_mark(item, limit)
+  }
+
+  // It's only marked on the line of such a file, and only once.
+  claim before tally.line(_, outcome, is_marked) {
+    if is_marked {
+      worn_out_item(outcome, limit) is some(item)
+        and every tally.line(_, earlier, was_marked) returned _ {
+          if was_marked { worn_out_item(earlier, limit) != item }
+        }
+    }
+  }
 
   claim result
     == if wash_file returned :interrupted(_) {
@@ -88,7 +106,17 @@ pub fn wash(files: [cli.File], day: u16, is_resumed: Bool, limit: Limit?, is_qui
     }
 
     invariant after wash_file(_, past_name) returned past {
-      if not is_quiet or is_urgent(past, limit) { has_line(past_name, past, limit) }
+      if not is_quiet or is_urgent(past, limit) { has_line(past_name, past) }
+    }
+
+    invariant counts.limit == limit
+    invariant every item in counts.to_retire { first_names.has(item) and has_mark(item, limit) }
+    invariant every tally.line(_, past, was_marked) returned _ {
+      if was_marked and worn_out_item(past, limit) is some(item) { counts.to_retire.has(item) }
+    }
+
+    invariant every wash_file returned past {
+      if worn_out_item(past, limit) is some(item) { counts.to_retire.has(item) }
     }
 
     invariant counts.interrupted >= 0 and counts.failed >= 0
@@ -103,8 +131,9 @@ pub fn wash(files: [cli.File], day: u16, is_resumed: Bool, limit: Limit?, is_qui
     }
 
     counts.add(outcome)
-    if not is_quiet or tally.needs_action(outcome, limit) {
-      print_line(tally.line(name, outcome, limit)) catch e { lost = e }
+    is_marked = counts.mark(outcome)
+    if not is_quiet or tally.needs_action(outcome, is_marked) {
+      print_line(tally.line(name, outcome, is_marked)) catch e { lost = e }
     }
   }
 
@@ -116,19 +145,40 @@ pub fn wash(files: [cli.File], day: u16, is_resumed: Bool, limit: Limit?, is_qui
   counts.exit_code(lost is not none)
 }
 
-// The file failed or was interrupted, or its item is to retire.
+// The file failed or was interrupted, or its item is to retire whatever the other files hold.
 spec fn is_urgent(outcome: Outcome, limit: Limit?) -> Bool {
   match outcome {
     :failed | :interrupted(_) => true
     :washed(_, washes) | :already_washed(_, washes) => limit is some(most) and most <= washes
-    :repeat(_) => false
+    :repeat(_, _, _) => false
   }
 }
 
 // This file's line has been sent to standard output, though it may have been lost there.
-spec fn has_line(name: Str, outcome: Outcome, limit: Limit?) -> Bool {
-  any tally.line(named, shown, its_limit) returned line {
-    named == name and shown == outcome and its_limit == limit and print_line(line) called
+spec fn has_line(name: Str, outcome: Outcome) -> Bool {
+  any tally.line(named, shown, _) returned line {
+    named == name and shown == outcome and print_line(line) called
+  }
+}
+
+// The file's item, if the file is washed, already washed or a repeat, and has reached the limit.
+spec fn worn_out_item(outcome: Outcome, limit: Limit?) -> u64? {
+  match outcome {
+    :washed(item, washes) | :already_washed(item, washes) | :repeat(item, washes, _) => if limit
+          is some(most)
+        and most <= washes {
+      item
+    } else {
+      none
+    }
+    :failed | :interrupted(_) => none
+  }
+}
+
+// A line that marks this item to retire has been sent to standard output.
+spec fn has_mark(item: u64, limit: Limit?) -> Bool {
+  any tally.line(_, shown, is_marked) returned line {
+    is_marked and worn_out_item(shown, limit) == item and print_line(line) called
   }
 }
 
@@ -186,7 +236,10 @@ fn wash_file(
   // This is all decided under the lock, so two resumed loads can't both wash the tag.
   found = tag.trusted(locked.image) else return give_up(name, Problem.no_intact_record.message)
   item = tag.item(locked.image)
-  if first_names.get(item) is some(earlier_name) { return :repeat(earlier_name) }
+  if first_names.get(item) is some(earlier_name) {
+    return :repeat(item, found.record.washes, earlier_name)
+  }
+
   if is_resumed and tag.is_washed_on(locked.image, day) {
     return :already_washed(item, found.record.washes)
   }
@@ -218,7 +271,10 @@ spec fn follows_rules(
   match tag.trusted(image) {
     none => outcome == :failed
     some(found) => if first_names.get(item) is some(earlier) {
-      outcome is :repeat(named) and named == earlier
+      outcome is :repeat(repeated, washes, named)
+        and repeated == item
+        and washes == found.record.washes
+        and named == earlier
     } else if is_resumed and tag.is_washed_on(image, day) {
       outcome == :already_washed(item, found.record.washes)
     } else if last tag_file.add_wash returned later {
@@ -244,7 +300,7 @@ fn print_reason(name: Str, reason: Str) { io.print_error("linentag: {name}: {rea
 
 // A name is printed with the bytes that were typed, even if they aren't UTF-8.
 fn print_line(line: Str) {
-  claim io.write_stdout called
+  claim io.write_stdout called and fails == (io.write_stdout failed _)
 
   io.write_stdout(system.raw_name_bytes("{line}\n"))
 }

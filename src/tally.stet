@@ -4,7 +4,7 @@ must only panic explicitly
 pub type Outcome =
   | washed(item: u64, washes: u16)
   | already_washed(item: u64, washes: u16)
-  | repeat(earlier_name: Text)
+  | repeat(item: u64, washes: u16, earlier_name: Text)
   | failed
   | interrupted(item: u64)
 
@@ -18,29 +18,25 @@ pub data Tally {
   repeated: Int = 0,
   failed: Int = 0,
   interrupted: Int = 0,
-  to_retire: Int = 0,
+  to_retire: Set<u64> = Set(),
 }
 
-fn is_to_retire(outcome: Outcome, limit: Limit?) -> Bool {
-  outcome is :washed(_, washes) | :already_washed(_, washes)
-    and limit is some(most)
-    and washes >= most
+pub fn needs_action(outcome: Outcome, is_marked: Bool) -> Bool {
+  outcome is :failed | :interrupted(_) or is_marked
 }
 
-pub fn needs_action(outcome: Outcome, limit: Limit?) -> Bool {
-  outcome is :failed | :interrupted(_) or is_to_retire(outcome, limit)
-}
-
-pub fn line(name: Str, outcome: Outcome, limit: Limit?) -> Text {
+pub fn line(name: Str, outcome: Outcome, is_marked: Bool) -> Text {
   text = match outcome {
     :washed(item, washes) => "{name}: washed, {describe(item, washes)}"
     :already_washed(item, washes) => "{name}: already washed, {describe(item, washes)}"
-    :repeat(earlier_name) => "{name}: repeat of {earlier_name}"
+    :repeat(_, washes, earlier_name) if is_marked =>
+      "{name}: repeat of {earlier_name}, washes {washes}"
+    :repeat(_, _, earlier_name) => "{name}: repeat of {earlier_name}"
     :failed => "{name}: failed"
     :interrupted(_) => "{name}: interrupted"
   }
 
-  if is_to_retire(outcome, limit) { text + ", retire" } else { text }
+  if is_marked { text + ", retire" } else { text }
 }
 
 fn describe(item: u64, washes: u16) -> Text { "item {item.hex(16).upper_ascii()}, washes {washes}" }
@@ -49,18 +45,25 @@ pub fn Tally.add(edit self, outcome: Outcome) {
   match outcome {
     :washed(_, _) => @washed += 1
     :already_washed(_, _) => @already_washed += 1
-    :repeat(_) => @repeated += 1
+    :repeat(_, _, _) => @repeated += 1
     :failed => @failed += 1
     :interrupted(_) => @interrupted += 1
   }
+}
 
-  if is_to_retire(outcome, @limit) { @to_retire += 1 }
+// Marks the file's item to retire if the file's count is at or above the limit. Returns false if it
+// isn't, or if the item has been marked already.
+pub fn Tally.mark(edit self, outcome: Outcome) -> Bool {
+  outcome is :washed(item, washes) | :already_washed(item, washes) | :repeat(item, washes, _)
+    and @limit is some(most)
+    and washes >= most
+    and @to_retire.add(item)
 }
 
 pub fn Tally.total(self) -> Text {
   text = "total: {@washed} washed, {@already_washed} already washed, {@repeated} repeated, "
     + "{@failed} failed, {@interrupted} interrupted"
-  if @limit is none { text } else { text + ", {@to_retire} to retire" }
+  if @limit is none { text } else { text + ", {@to_retire.size} to retire" }
 }
 
 pub fn Tally.exit_code(self, is_output_lost: Bool) -> u8 {
