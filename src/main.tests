@@ -824,7 +824,8 @@ test "a resumed load washes a tag that was created that day, once" with scenario
   })
 }
 
-test "an already washed tag gets no warning, is left alone and makes a repeat" with scenarios {
+test "an already washed tag is warned of its damage, is left alone and makes a repeat"
+    with scenarios {
   with_load(() => {
     write_file("tag", damaged_at([16]))
     write_file("copy", bytes_of(created_hex))
@@ -834,6 +835,7 @@ test "an already washed tag gets no warning, is left alone and makes a repeat" w
         "copy: repeat of tag",
         "total: 0 washed, 1 already washed, 1 repeated, 0 failed, 0 interrupted",
       ]),
+      stderr: "linentag: warning: tag: record A is damaged, so the count may be short\n",
     }
 
     expect read_file_bytes("tag") == damaged_at([16])
@@ -1214,6 +1216,27 @@ test "a quiet load still warns before it writes over a bad record, but not of th
       stdout: "total: 3 washed, 0 already washed, 0 repeated, 0 failed, 0 interrupted\n",
       stderr: "linentag: warning: a.tag: record B is {state}, so the count may be short\n",
     }
+  })
+}
+
+test "a quiet resumed load warns that an already washed tag's newer record is bad" with scenarios {
+  (first_byte, state) = each(("28", "damaged"), ("ff", "blank or unfinished"))
+  bytes =
+    bytes_of("4c014c494e454e303072447a2c4b{first_byte}0026267601717367" + "2700652675186e0b55")
+  with_tool(() => {
+    write_file("a.tag", bytes)
+
+    // The second time, the file is a repeat.
+    for (files, repeats) in [("a.tag", 0), ("a.tag a.tag", 1)] {
+      expect run_command("wash {files} --date 2026-12-15 --limit 102 --resume --quiet")
+        == CommandResult {
+          stdout: "total: 0 washed, 1 already washed, {repeats} repeated, 0 failed, 0 interrupted, "
+            + "0 to retire\n",
+          stderr: "linentag: warning: a.tag: record A is {state}, so the count may be short\n",
+        }
+    }
+
+    expect read_file_bytes("a.tag") == bytes
   })
 }
 
