@@ -8,6 +8,7 @@ import ./tag { Image, Problem }
 import ./tag_file
 import ./tally { Limit, Outcome, Tally }
 import ./update
+import ./warning
 
 // Prints a line for each file and then the total, and returns the exit code. A quiet load leaves
 // out the lines of files that need no action, and the warnings of its date.
@@ -214,6 +215,13 @@ fn wash_file(
     follows_rules(result, locked.image, day, is_resumed, first_names)
   }
 
+  // A count that may be short is never given for an item in silence.
+  claim after tag_file.lock returned locked {
+    if result is :washed(_, _) | :already_washed(_, _) {
+      is_sound_or_warned_of(locked.image, :a) and is_sound_or_warned_of(locked.image, :b)
+    }
+  }
+
   // The outcome has the item of any wash that may have counted.
   claim every tag_file.add_wash(locked, _, _) returned _ {
     result is :washed(item, _) and item == tag.item(locked.image)
@@ -288,6 +296,14 @@ spec fn follows_rules(
       outcome == :failed and tag_file.add_wash failed _
     }
   }
+}
+
+// The record is intact or is a new tag's blank one, or else there's been a warning of it.
+spec fn is_sound_or_warned_of(image: Image, slot: tag.Slot) -> Bool {
+  tag.reading(image, slot) is :intact(_)
+    or tag.is_new(image)
+    or warning.print(:damaged(slot)) returned _
+    or warning.print(:unfinished(slot)) returned _
 }
 
 fn give_up(name: Str, reason: Str) -> Outcome {

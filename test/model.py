@@ -214,6 +214,7 @@ def load(names, files, day, limit, resume, quiet):
             kind, line = "repeated", f"repeat of {firsts[item]}"
         elif resume and day in wash_days(image):
             kind = "already washed"
+            warned += warnings(image, day, quiet=True).replace("warning:", f"warning: {name}:")
         elif washes == 65535:
             kind = line = "failed"
         else:
