@@ -1,11 +1,7 @@
 # Notes
 
 ## Open questions
-- Should `--quiet` hide the warning that a damaged or unfinished record is about to be written over?
-  Its ticket lists all that standard error may say, and that warning isn't listed. But rule 7 requires
-  it, and the ticket doesn't name that rule, so I kept the warning. The wash covers up the only sign
-  that the count may be short, and a short count can keep an item from being marked `retire`. To hide
-  it too, give rule 7 an exception.
+None.
 
 ## Rules that must always hold
 1. I'm shown the newest intact record, even after the sequence number has wrapped to zero.
@@ -17,7 +13,7 @@
 5. A finished update adds exactly one wash. The count never wraps, and two updates at once both count.
 6. Creating a tag never overwrites a file.
 7. An update never writes over a damaged or unfinished record without telling me, apart from a new
-   tag's blank one.
+   tag's blank one. Nor does a load call a tag with such a record already washed without telling me.
 8. A healthy tag, washed in date order, never gets a warning.
 9. A warning never changes what's written to the tag.
 10. A load never gives an item more than one wash, even if it's cut off anywhere and run again with
@@ -38,8 +34,8 @@ Rules 2 to 9 cover each wash in a load, with or without `--quiet`, as they do `u
 
 ## Other rules
 - FORMAT.md gives the layout, and the rules for reading and updating it.
-- An update waits, holding the file's lock, while a warning's reader is stalled, as a paused terminal
-  or a full pipe is.
+- An update or a load waits, holding the file's lock, while a warning's reader is stalled, as a paused
+  terminal or a full pipe is.
 - An update that has waited 10 seconds for the lock says so on standard error.
 - A tag whose identity is damaged is refused, even if a record is intact.
 - An update waits for any other update of the same file. Decoding doesn't wait.

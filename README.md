@@ -78,9 +78,11 @@ The first of these that fits a file decides its line:
 4. Otherwise it's updated as by `update`. It's `washed`, or `interrupted` where `update` would exit
    with 3, or else `failed`, as with a full count.
 
-A repeat or an already washed tag is left unchanged, and gets no warning. The others get `update`'s
-warnings, and a failure or an interruption gives its reason. The load goes on after either, and also
-if its output can't be printed. These lines go to standard error, and name the file:
+A repeat or an already washed tag is left unchanged. A repeat gets no warning. An already washed tag
+gets the warning that a wash would if its other record is damaged or unfinished, and none of its date.
+The others get `update`'s warnings, and a failure or an interruption gives its reason. The load goes on
+after either, and also if its output can't be printed. These lines go to standard error, and name the
+file:
 
     linentag: warning: a.tag: record B is damaged, so the count may be short
     linentag: d.tag: no such file or folder
@@ -129,8 +131,8 @@ There's no warning of a date that's before a tag's last, so a late load that goe
 total. Standard error still gives the reason for a failure or an interruption, and reports a long wait
 for a lock, a bad argument and lost output.
 
-It also still warns of a damaged or unfinished record that's about to be written over. After the wash,
-nothing else would show that the item's count may be short.
+It also still warns of a damaged or unfinished record, whether that's about to be written over or is on
+an already washed tag. Nothing else in the load would show that the item's count may be short.
 
 ## What's proved
 An update's *plan* is the ten one-byte writes that record a wash, in FORMAT.md's order.
@@ -176,6 +178,9 @@ Of one run of `wash`, once its arguments have been read:
   its lock. One part is only tested: that a file which is skipped as a repeat really is one.
 - A wash is written, synced, checked and warned of just as an update's is. With `--quiet`, the date's
   warning is left out, and no other.
+- An already washed tag gets the warning that's due for its other record, and no other. So no file is
+  washed or already washed with a bad record and no warning, apart from a new tag's blank one. A repeat
+  gets no warning.
 - A file that counts as washed was read back with exactly one more wash. One that's neither washed nor
   interrupted gets no byte of a new record.
 - No wash is begun for an identity that has been washed, found already washed or interrupted.

@@ -222,6 +222,12 @@ fn wash_file(
     }
   }
 
+  // Apart from a wash's, the only warning is for an already washed tag's other record.
+  claim warn_of_spare.calls.size == Int(result is :already_washed(_, _))
+  claim before warn_of_spare(warned, named) {
+    named == name and any tag_file.lock returned found { found.image == warned }
+  }
+
   // The outcome has the item of any wash that may have counted.
   claim every tag_file.add_wash(locked, _, _) returned _ {
     result is :washed(item, _) and item == tag.item(locked.image)
@@ -249,6 +255,7 @@ fn wash_file(
   }
 
   if is_resumed and tag.is_washed_on(locked.image, day) {
+    warn_of_spare(locked.image, name)
     return :already_washed(item, found.record.washes)
   }
 
@@ -304,6 +311,14 @@ spec fn is_sound_or_warned_of(image: Image, slot: tag.Slot) -> Bool {
     or tag.is_new(image)
     or warning.print(:damaged(slot)) returned _
     or warning.print(:unfinished(slot)) returned _
+}
+
+// Gives the warning that a wash would for the record that isn't trusted, and none for the date.
+fn warn_of_spare(image: Image, name: Str) {
+  claim warning.print.calls.size == Int(warning.for_spare(image) is not none)
+  claim before warning.print(given, named) { warning.for_spare(image) == given and named == name }
+
+  if warning.for_spare(image) is some(due) { warning.print(due, name) }
 }
 
 fn give_up(name: Str, reason: Str) -> Outcome {

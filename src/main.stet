@@ -16,8 +16,8 @@ import ./warning
 // A file can only be changed in these ways, so their claims cover the whole program.
 claim never uses files except [files.read, tag_file.create, tag_file.lock, tag_file.add_wash]
 
-// Warnings are only given for a wash.
-claim never uses warning.print except [tag_file.add_wash]
+// Warnings are only given for a wash, or for a tag that a load finds already washed.
+claim never uses warning.print except [tag_file.add_wash, load.warn_of_spare]
 
 // Creates, decodes and updates files that hold a linen tag's 32 bytes.
 type Command =

@@ -1,4 +1,5 @@
-// What an update warns of, before its wash covers up the signs.
+// What an update warns of, before its wash covers up the signs. A load also warns of a bad record
+// on a tag that it finds already washed.
 must not panic
 
 import io
@@ -18,18 +19,26 @@ pub fn for_wash(image: Image, day: u16, is_quiet: Bool = false) -> List<Warning>
   }
 
   current = tag.trusted(image) else return []
-  spare = current.slot.other()
-  var warnings: List<Warning> = match tag.reading(image, spare) {
-    :intact(_) => []
-    :damaged => [:damaged(spare)]
-    :unfinished => if tag.is_new(image) { [] } else { [:unfinished(spare)] }
-  }
-
+  var warnings: List<Warning> = if for_spare(image) is some(due) { [due] } else { [] }
   if not is_quiet and day < current.record.day {
     warnings.push(:earlier_date(day, current.record.day))
   }
 
   warnings
+}
+
+// Returns the warning for the record that isn't trusted, if it's a sign of a short count.
+pub fn for_spare(image: Image) -> Warning? {
+  claim if tag.trusted(image) is some(trusted) {
+    result == due_for_record(image, if trusted.slot == :a { :b } else { :a }).first()
+  }
+
+  spare = (try tag.trusted(image)).slot.other()
+  match tag.reading(image, spare) {
+    :intact(_) => none
+    :damaged => :damaged(spare)
+    :unfinished => if tag.is_new(image) { none } else { :unfinished(spare) }
+  }
 }
 
 // A line that can't be printed is dropped, since that mustn't cost the tag its wash. A load gives
