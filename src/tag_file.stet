@@ -9,8 +9,9 @@ import ./warning
 // The plan was begun, and there's no telling whether the file has the wash.
 pub data Interrupted { cause: io.Error }
 
-// A tag's file and the image that was read from it. Other updates wait until this is dropped.
-pub type Locked { file: io.File, pub readonly path: Path, pub readonly image: Image }
+// A tag's file and the image that was read from it. Other updates wait until it's closed.
+pub unique type Locked { file: io.File, pub readonly path: Path, pub readonly image: Image }
+  must finish
 
 // Fails if the name is taken, so that no tag's history is overwritten.
 pub fn create(path: Path, image: Image) {
@@ -23,6 +24,7 @@ pub fn create(path: Path, image: Image) {
 
 pub fn read(path: Path) -> Image {
   claim never uses files except [files.read]
+  claim io.File.close.calls.size == Int(io.open returned _)
   claim every contents: List<u8> {
     if succeeds and io.holds(path.display(), contents) { result[..] == contents }
   }
@@ -50,6 +52,9 @@ pub fn lock(path: Path) -> Locked {
     result.path == path and last read_image returned found and found == result.image
   }
 
+  // A file that isn't handed on is closed.
+  claim io.File.close.calls.size == Int(fails and io.open_to_write returned _)
+
   // It only gives up for a reason.
   claim fails
     == (io.open_to_write failed _
@@ -69,6 +74,9 @@ pub fn lock(path: Path) -> Locked {
 pub fn add_wash(take locked: Locked, day: u16, name: Str? = none, is_quiet: Bool = false) -> Image {
   // No other file is opened, and the lock isn't given back early.
   claim never uses files except [io.stat, io.File.stat, read_image, io.File.write_at, io.File.sync]
+
+  // The file is closed, however the wash ends.
+  claim io.File.close called
 
   // There's one plan, for the image that was read and the day that was given.
   claim before update.plan(planned, planned_day) {
