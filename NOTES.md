@@ -41,6 +41,8 @@ Rules 2 to 9 cover each wash in a load, with or without `--quiet`, as they do `u
 - An update waits for any other update of the same file. Decoding doesn't wait.
 - An update stops if it finds that another program has changed, moved or replaced the file. It exits
   with 3 if it had begun to write the new record, and otherwise with 2.
+- If closing a tag's file fails, nothing is said and the exit code is the same, since every write has
+  been synced or reported by then. `create` is the exception: it can exit with 2 and give the reason.
 - A `create` that exits with 2 because the disk failed may still have made the file. One that's
   killed may leave a hidden temporary file beside it.
 - A load locks one file at a time, and waits for that lock as an update does, however long it takes.

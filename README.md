@@ -168,6 +168,7 @@ Of the commands, once their arguments have been read:
 - `update` exits with 0 or 4 only when the whole plan has been written, synced and read back. If it
   fails, it exits with 3 exactly when it had begun the plan.
 - `create` and `update` print the image that they wrote. If they're refused, they print no image.
+- `decode`, `update` and `wash` close each tag's file that they open, however they end.
 - A command that would have exited with 0 exits with 4 if its output is lost.
 - `create` writes only by the library call that refuses a name that's taken.
 
@@ -231,6 +232,8 @@ the trusted one again. Its value is the same, and the update then stops.
 - How arguments are read, including `--item`'s hex digits, and that a command with no `--date`
   isn't refused without cause.
 - That error messages are printed, what they say, and which refusals exit with 1 and which with 2.
+- That a failed sync prints only its reason, and a failed close nothing. test/faults.py fails the real
+  calls, where it can run `strace`.
 - That the layout is FORMAT.md's, by comparison with a second implementation in test/model.py.
 - That a record with any one byte changed is never trusted. Wider damage can match the checksum by
   chance, about once in four billion times. A forged record is trusted, and so is one that's copied

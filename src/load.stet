@@ -194,7 +194,7 @@ fn wash_file(
   first_names: Map<u64, Text>,
 ) -> Outcome {
   claim never panics
-  claim never uses files except [tag_file.lock, tag_file.add_wash]
+  claim never uses files except [tag_file.lock, tag_file.add_wash, tag_file.Locked.close]
   claim tag_file.lock(path) called and tag_file.lock.calls.size == 1
 
   // The named file is washed at most once, and never if it's a repeat or is already washed.
@@ -248,14 +248,20 @@ fn wash_file(
   }
 
   // This is all decided under the lock, so two resumed loads can't both wash the tag.
-  found = tag.trusted(locked.image) else return give_up(name, Problem.no_intact_record.message)
+  found = tag.trusted(locked.image) else {
+    locked.close()
+    return give_up(name, Problem.no_intact_record.message)
+  }
+
   item = tag.item(locked.image)
   if first_names.get(item) is some(earlier_name) {
+    locked.close()
     return :repeat(item, found.record.washes, earlier_name)
   }
 
   if is_resumed and tag.is_washed_on(locked.image, day) {
     warn_of_spare(locked.image, name)
+    locked.close()
     return :already_washed(item, found.record.washes)
   }
 

@@ -14,7 +14,13 @@ import ./tally
 import ./warning
 
 // A file can only be changed in these ways, so their claims cover the whole program.
-claim never uses files except [files.read, tag_file.create, tag_file.lock, tag_file.add_wash]
+claim never uses files except [
+  files.read,
+  tag_file.create,
+  tag_file.lock,
+  tag_file.add_wash,
+  tag_file.Locked.close,
+]
 
 // Warnings are only given for a wash, or for a tag that a load finds already washed.
 claim never uses warning.print except [tag_file.add_wash, load.warn_of_spare]

@@ -10,8 +10,11 @@ import ./warning
 pub data Interrupted { cause: io.Error }
 
 // A tag's file and the image that was read from it. Other updates wait until it's closed.
-pub unique type Locked { file: io.File, pub readonly path: Path, pub readonly image: Image }
-  must finish
+pub unique type Locked {
+  file: io.File,
+  pub readonly path: Path,
+  pub readonly image: Image,
+} must finish
 
 // Fails if the name is taken, so that no tag's history is overwritten.
 pub fn create(path: Path, image: Image) {
@@ -36,13 +39,27 @@ pub fn read(path: Path) -> Image {
     }
   }
 
-  read_image(io.open(path))
+  file = io.open(path)
+  image = read_image(file) catch failure {
+    close(file)
+    fail failure
+  }
+
+  close(file)
+  image
 }
 
 // Opens the file for an update, waits for its lock and reads it.
 pub fn lock(path: Path) -> Locked {
   // One file is opened, and it's read under a lock that's never given back early.
-  claim never uses files except [io.open_to_write, io.File.lock, io.stat, io.File.stat, read_image]
+  claim never uses files except [
+    io.open_to_write,
+    io.File.lock,
+    io.stat,
+    io.File.stat,
+    read_image,
+    close,
+  ]
 
   claim io.open_to_write.calls.size <= 1 and io.File.lock.calls.size <= 1
   claim before io.open_to_write(opened, creates) { opened == path and not creates }
@@ -63,17 +80,39 @@ pub fn lock(path: Path) -> Locked {
       or read_image failed _)
 
   file = io.open_to_write(path, create: false)
-  file.lock()
-  confirm_named(file, path)
-  image = read_image(file)
+  image = {
+    file.lock()
+    confirm_named(file, path)
+    read_image(file)
+  } catch failure {
+    close(file)
+    fail failure
+  }
+
   Locked { file, path, image }
+}
+
+// Gives the file back as it is.
+pub fn Locked.close(take self) {
+  claim never uses files except [close]
+  claim io.File.close called
+
+  Locked { file, .. } = take self
+  close(file)
 }
 
 // Prints any warnings, adds one wash in place, as on a real tag, and returns the new image. The
 // warnings carry the name, if there is one. A quiet wash doesn't warn of its date.
 pub fn add_wash(take locked: Locked, day: u16, name: Str? = none, is_quiet: Bool = false) -> Image {
   // No other file is opened, and the lock isn't given back early.
-  claim never uses files except [io.stat, io.File.stat, read_image, io.File.write_at, io.File.sync]
+  claim never uses files except [
+    io.stat,
+    io.File.stat,
+    read_image,
+    io.File.write_at,
+    io.File.sync,
+    close,
+  ]
 
   // The file is closed, however the wash ends.
   claim io.File.close called
@@ -159,45 +198,63 @@ pub fn add_wash(take locked: Locked, day: u16, name: Str? = none, is_quiet: Bool
   claim fails == has_failed_step()
   claim if fails { (fails Interrupted(_)) == (io.File.write_at.calls.size > 1) }
 
-  Locked { file, path, image } = locked
-  writes = update.plan(image, day)
+  Locked { file, path, image } = take locked
+  washed = {
+    writes = update.plan(image, day)
 
-  // Under the lock, an unfinished record can't be the work of an update that's still running.
-  warnings = warning.for_wash(image, day, is_quiet)
-  for done, due in warnings {
-    invariant warning.print.calls.size == done
-    invariant if done > 0 { warning.print(warnings[0]) returned _ }
+    // Under the lock, an unfinished record can't be the work of an update that's still running.
+    warnings = warning.for_wash(image, day, is_quiet)
+    for done, due in warnings {
+      invariant warning.print.calls.size == done
+      invariant if done > 0 { warning.print(warnings[0]) returned _ }
 
-    warning.print(due, name)
+      warning.print(due, name)
+    }
+
+    // The file may have been changed since it was read, above all if a warning waited for its
+    // reader.
+    confirm_named(file, path)
+    confirm_holds(file, image)
+
+    // Saying this here makes the loop's proof quicker.
+    prove not has_failed_step()
+
+    // An earlier run may have left the trusted record unsaved, and it has to reach the disk before
+    // the other one is given up. If that run's sync failed, another sync won't save it unless its
+    // block is written again, so this rewrites a byte of the spare record as it is. The system may
+    // have dropped the unsaved record just before that, which reading it again shows.
+    spare_at = writes[0].at
+    write_byte(file, path, update.Write { at: spare_at, byte: image[spare_at] }, expected: image)
+
+    var written = image
+    for step, write in writes {
+      invariant io.File.write_at.calls.size == 1 + step
+      invariant written == update.apply(image, writes[..step])
+      invariant is_seen_to_hold(written)
+      invariant is_seen_at(path)
+      invariant not has_failed_step()
+
+      written = update.apply(image, writes[..step + 1])
+      write_byte(file, path, write, expected: written) catch cause { fail Interrupted { cause } }
+    }
+
+    written
+  } catch failure {
+    close(file)
+    fail failure
   }
 
-  // The file may have been changed since it was read, above all if a warning waited for its reader.
-  confirm_named(file, path)
-  confirm_holds(file, image)
+  close(file)
+  washed
+}
 
-  // Saying this here makes the loop's proof quicker.
-  prove not has_failed_step()
+// A failure here is no news, since each write has been synced or has been reported as failed. But
+// if the file were just dropped, Stet would tell the user of it, in words meant for a programmer.
+fn close(take file: io.File) {
+  claim never uses files except [io.File.close]
+  claim never uses Stderr
 
-  // An earlier run may have left the trusted record unsaved, and it has to reach the disk before
-  // the other one is given up. If that run's sync failed, another sync won't save it unless its
-  // block is written again, so this rewrites a byte of the spare record as it is. The system may
-  // have dropped the unsaved record just before that, which reading it again shows.
-  spare_at = writes[0].at
-  write_byte(file, path, update.Write { at: spare_at, byte: image[spare_at] }, expected: image)
-
-  var written = image
-  for step, write in writes {
-    invariant io.File.write_at.calls.size == 1 + step
-    invariant written == update.apply(image, writes[..step])
-    invariant is_seen_to_hold(written)
-    invariant is_seen_at(path)
-    invariant not has_failed_step()
-
-    written = update.apply(image, writes[..step + 1])
-    write_byte(file, path, write, expected: written) catch cause { fail Interrupted { cause } }
-  }
-
-  written
+  file.close() catch _ {}
 }
 
 // Syncing each byte keeps the disk from reordering them.
