@@ -40,6 +40,10 @@ fn date_warning(date: Str, last_date: Str) -> Text {
   "linentag: warning: {date} is before the tag's last date, {last_date}\n"
 }
 
+fn wait_notice(name: Str) -> Text {
+  "linentag: {name}: waiting for another program to finish with it\n"
+}
+
 fn refusal(exit_code: Int, message: Str) -> CommandResult {
   CommandResult { exit_code, stderr: "linentag: {message}\n" }
 }
@@ -274,13 +278,29 @@ test "an update never warns of a record that another is still writing" with scen
   with_tool(() => {
     (first, second) = sim.pause_at_file_operation(
       operation,
-      500ms,  // After a long wait, the library says that it's waiting for the lock.
+      500ms,  // After a long wait, the second would say that it's waiting for the lock.
       () => run_command("update tag --date 2027-01-09"),
       _ => run_command("update tag --date 2027-01-09"),
     )
 
     expect first.exit_code == 0 and first.stderr == ""
     if second is some(other) { expect other.exit_code == 0 and other.stderr == "" }
+  })
+}
+
+test "an update says once that it's waiting, after 10 seconds, and goes on waiting" with scenarios {
+  held_for = each(9.5s, 10.5s, 2m)
+  with_tool(() => {
+    (_, waited) = sim.pause_at_file_operation(
+      20,
+      held_for,
+      () => run_command("update tag --date 2027-01-09"),
+      _ => run_command("update ./tag --date 2027-01-09"),
+    )
+
+    outcome = waited else panic("the update ended too soon")
+    expect outcome.exit_code == 0 and state_in(outcome.stdout) == "washes: 3, date: 2027-01-09"
+    expect outcome.stderr == if held_for < 10s { "" } else { wait_notice("./tag") }
   })
 }
 
@@ -1260,7 +1280,7 @@ test "a quiet load says that it has waited long for a lock" with scenarios {
     )
 
     outcome = waited else panic("the update ended too soon")
-    expect outcome.exit_code == 0 and outcome.stderr.starts_with("waiting for the lock on a.tag")
+    expect outcome.exit_code == 0 and outcome.stderr == wait_notice("a.tag")
     expect washes_in("a.tag") == 48
   })
 }
