@@ -37,6 +37,11 @@ and `update` refuses the tag.
 After Ctrl-C or a kill, an update exits with none of these. Treat that like 3. `wash`, which updates
 many tags in one run, has [its own codes](#washing-a-load).
 
+If another program has the file's lock, `update` and `wash` wait for as long as it takes. After 10
+seconds they say this on standard error, once for that file, even with `--quiet`:
+
+    linentag: a.tag: waiting for another program to finish with it
+
 ## Warnings
 `update` warns if the record that it's about to write over isn't intact, and then if the wash's date
 is before the trusted record's. Each warning is one line on standard error:
@@ -158,6 +163,8 @@ Of the commands, once their arguments have been read:
   unfinished, prints no count or date, and exits with 1. It changes no file.
 - `update` takes an exclusive lock on the named file before it reads it, and plans one wash for that
   image. The day is `--date`, or else the clock's date in the local time zone.
+- `update` and `wash` never give up on a lock just because it's held. They wait 10 seconds at a time,
+  and give the notice once for a file, exactly if its first wait runs out. Its file name is only tested.
 - Apart from one byte that it first rewrites unchanged, `update` writes just the plan's bytes, in
   order. After each it syncs the file and reads it back. It stops at the first failure, or if the
   file holds anything but what it expects, or no longer has that name.

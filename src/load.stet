@@ -240,7 +240,7 @@ fn wash_file(
   // A file that's reported as neither washed nor interrupted gets no byte of a new record.
   claim if result is not (:washed(_, _) | :interrupted(_)) { io.File.write_at.calls.size <= 1 }
 
-  locked = tag_file.lock(path) catch failure {
+  locked = tag_file.lock(path, name) catch failure {
     return match failure {
       Problem(problem) => give_up(name, problem.message)
       io.Error(e) => give_up(name, "{e.reason}")
@@ -342,4 +342,5 @@ fn print_line(line: Str) {
   io.write_stdout(system.raw_name_bytes("{line}\n"))
 }
 
-fn on_one_line(name: Str) -> Text { name.replace("\n", "\\x0a").replace("\r", "\\x0d") }
+// Returns a file's name as it's printed.
+pub fn on_one_line(name: Str) -> Text { name.replace("\n", "\\x0a").replace("\r", "\\x0d") }

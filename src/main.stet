@@ -166,7 +166,8 @@ fn run(command: Command) -> u8 {
     }
     :update(file, options) => {
       day = day_to_record(options.date)
-      show(tag_file.add_wash(tag_file.lock(file.path()), day))
+      locked = tag_file.lock(file.path(), load.on_one_line(file.text()))
+      show(tag_file.add_wash(locked, day))
     }
     :wash(options) => {
       day = day_to_record(options.date)

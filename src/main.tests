@@ -1,5 +1,6 @@
 // These tests run the real main on a simulated machine.
 import sim
+import tasks
 import server/scenarios {
   CommandResult, check_all_or_nothing, check_concurrent, read_file_bytes, run_command, write_file,
 }
@@ -1282,6 +1283,28 @@ test "a quiet load says that it has waited long for a lock" with scenarios {
     outcome = waited else panic("the update ended too soon")
     expect outcome.exit_code == 0 and outcome.stderr == wait_notice("a.tag")
     expect washes_in("a.tag") == 48
+  })
+}
+
+test "a load gives one notice for each file that it has to wait long for" with scenarios {
+  with_load(() => {
+    (outcome, _) = tasks.all(
+      () => {
+        _ = tasks.sleep(1s)
+        wash("a.tag b.tag c.tag --quiet")
+      },
+      () => scenarios.main_host().run_function(() => {
+        (a_lock, _c_lock) = (io.lock("a.tag"), io.lock("c.tag"))
+        _ = tasks.sleep(35s)
+        _ = take a_lock
+        _ = tasks.sleep(35s)
+      }),
+    )
+
+    expect outcome == CommandResult {
+      stdout: "total: 3 washed, 0 already washed, 0 repeated, 0 failed, 0 interrupted\n",
+      stderr: wait_notice("a.tag") + wait_notice("c.tag"),
+    }
   })
 }
 

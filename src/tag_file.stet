@@ -6,6 +6,9 @@ import ./tag { Image, Problem, Slot, image_size }
 import ./update
 import ./warning
 
+// How long to wait for a lock before saying so.
+const patience = 10s
+
 // The plan was begun, and there's no telling whether the file has the wash.
 pub data Interrupted { cause: io.Error }
 
@@ -49,21 +52,21 @@ pub fn read(path: Path) -> Image {
   image
 }
 
-// Opens the file for an update, waits for its lock and reads it.
-pub fn lock(path: Path) -> Locked {
+// Opens the file for an update, waits for its lock and reads it. A long wait's notice has the name.
+pub fn lock(path: Path, name: Str) -> Locked {
   // One file is opened, and it's read under a lock that's never given back early.
   claim never uses files except [
     io.open_to_write,
-    io.File.lock,
+    wait_for_lock,
     io.stat,
     io.File.stat,
     read_image,
     close,
   ]
 
-  claim io.open_to_write.calls.size <= 1 and io.File.lock.calls.size <= 1
+  claim io.open_to_write.calls.size <= 1 and wait_for_lock.calls.size <= 1
   claim before io.open_to_write(opened, creates) { opened == path and not creates }
-  claim before io.File.lock(_, _, is_shared) { not is_shared }
+  claim before io.File.lock(_, wait, is_shared) { wait <= patience and not is_shared }
   claim before read_image(_) { io.File.lock returned _ }
   claim if succeeds {
     result.path == path and last read_image returned found and found == result.image
@@ -75,13 +78,13 @@ pub fn lock(path: Path) -> Locked {
   // It only gives up for a reason.
   claim fails
     == (io.open_to_write failed _
-      or io.File.lock failed _
+      or wait_for_lock failed _
       or confirm_named failed _
       or read_image failed _)
 
   file = io.open_to_write(path, create: false)
   image = {
-    file.lock()
+    wait_for_lock(file, name)
     confirm_named(file, path)
     read_image(file)
   } catch failure {
@@ -90,6 +93,38 @@ pub fn lock(path: Path) -> Locked {
   }
 
   Locked { file, path, image }
+}
+
+// Waits however long it takes, a little at a time, since Stet has a notice of its own for a wait
+// with no end.
+fn wait_for_lock(file: io.File, name: Str) {
+  claim never uses files except [io.File.lock]
+  claim before io.File.lock(_, wait, is_shared) {
+    wait == 10s and not is_shared and io.File.lock never returned _
+  }
+
+  // It never gives up just because another program has the lock.
+  claim succeeds == (io.File.lock returned _)
+  claim if fails {
+    any io.File.lock failed failure { failure.reason != :busy }
+  }
+
+  // There's one notice if the first wait ran out, and otherwise none.
+  claim io.print_error.calls.size == Int(io.File.lock.calls.size > 1)
+  claim before io.print_error(line) {
+    line == "linentag: {name}: waiting for another program to finish with it"
+      and io.File.lock.calls.size == 1
+  }
+
+  if try_lock(file) { return }
+  io.print_error("linentag: {name}: waiting for another program to finish with it")
+  while not try_lock(file) {}
+}
+
+// Returns false if another program had the lock for the whole wait.
+fn try_lock(file: io.File) -> Bool {
+  file.lock(wait: patience) catch io.Error { reason: :busy, .. } { return false }
+  true
 }
 
 // Gives the file back as it is.

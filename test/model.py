@@ -319,6 +319,25 @@ def test_each_line_comes_as_its_file_is_done(*options):
     assert process.communicate()[0].startswith(f"{second}: washed") and process.returncode == 0
 
 
+def test_long_wait_for_a_lock():
+    name = "long\nwait"
+    Path(name).write_bytes(HEADER + record(0, 0, 1) + b"\xff" * 9)
+    with open(name) as held:
+        fcntl.flock(held, fcntl.LOCK_EX)
+        start = time.monotonic()
+        waiters = [
+            subprocess.Popen([PROGRAM, *command, name, "--date", date(1)], stdout=DEVNULL, stderr=PIPE)
+            for command in [["update"], ["wash", "--quiet"]]
+        ]
+        for waiter in waiters:
+            assert select.select([waiter.stderr], [], [], 60)[0], "the notice never came"
+            assert time.monotonic() - start >= 10
+
+    notice = rb"linentag: long\x0await: waiting for another program to finish with it" + b"\n"
+    assert [(waiter.communicate()[1], waiter.returncode) for waiter in waiters] == [(notice, 0)] * 2
+    assert washes_in([name]) == [2]
+
+
 def test_loads_whose_output_is_lost():
     reader, broken_pipe = os.pipe()
     os.close(reader)
@@ -383,6 +402,7 @@ test_random_loads()
 test_odd_names()
 test_each_line_comes_as_its_file_is_done()
 test_each_line_comes_as_its_file_is_done("--quiet", "--limit", "1")
+test_long_wait_for_a_lock()
 test_loads_whose_output_is_lost()
 test_loads_at_once()
 
