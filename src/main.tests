@@ -120,6 +120,29 @@ test "of two creates at once, only one gets the name" with scenarios {
   with_tool(() => check_concurrent(create_new, "create new --item 0000000000000001"))
 }
 
+test "a create that waits long for another says so once, and goes on waiting" with scenarios {
+  with_tool(() => {
+    var notices = 0
+    for operation in 1..=12 {
+      command = "create {operation} --item E004015012345678"
+      (first, waited) = sim.pause_at_file_operation(
+        operation,
+        1m,
+        () => run_command(command),
+        _ => run_command(command),
+      )
+
+      second = waited else continue
+      notice = wait_notice("{operation}")
+      if second.stderr.starts_with(notice) { notices += 1 }
+      expect first.stderr + second.stderr.trim_prefix(notice)
+        == "linentag: \"{operation}\": it already exists\n"
+    }
+
+    expect notices > 0
+  })
+}
+
 test "decode shows the newest record, or the other if that's damaged" with scenarios {
   with_tool(() => {
     expect run_command("decode tag") == CommandResult { stdout: washed_text }
