@@ -48,7 +48,7 @@ Rules 2 to 9 cover each wash in a load, with or without `--quiet`, as they do `u
 - A load locks one file at a time, and waits for that lock as an update does, however long it takes.
 - A load prints a line break in a file's name as `\x0a` or `\x0d`, so that each file keeps to one line.
   On standard error it also escapes bytes that aren't UTF-8, and control characters other than tabs
-  and color codes. `update` names its file the same way in the notice of a long wait.
+  and color codes. `update` and `create` name their file the same way in the notice of a long wait.
 - A file name that's empty or `-` is a bad argument, so a load that has one washes nothing.
 - A load that has lost a line of output still tries to print the rest. It says so once, at the end, on
   standard error, whatever its exit code.

@@ -42,6 +42,8 @@ seconds they say this on standard error, once for that file, even with `--quiet`
 
     linentag: a.tag: waiting for another program to finish with it
 
+`create` does the same if it has to wait for another `create` of that file.
+
 ## Warnings
 `update` warns if the record that it's about to write over isn't intact, and then if the wash's date
 is before the trusted record's. Each warning is one line on standard error:

@@ -104,7 +104,7 @@ fn run(command: Command) -> u8 {
     tag_file.create called or parse_item failed _ or day_to_record failed _
   }
 
-  claim before tag_file.create(path, image) {
+  claim before tag_file.create(path, image, _) {
     command is :create(file, options)
       and path == file.path()
       and last day_to_record(options.date) returned day
@@ -153,7 +153,7 @@ fn run(command: Command) -> u8 {
   match command {
     :create(file, options) => {
       image = tag.create(parse_item(options.item), options.washes, day_to_record(options.date))
-      tag_file.create(file.path(), image)
+      tag_file.create(file.path(), image, load.on_one_line(file.text()))
       show(image)
     }
     :decode(file) => {

@@ -127,7 +127,7 @@ test "a create that waits long for another says so once, and goes on waiting" wi
       command = "create {operation} --item E004015012345678"
       (first, waited) = sim.pause_at_file_operation(
         operation,
-        1m,
+        25s,  // That's two whole waits. A save that's stalled for 30 seconds fails by itself.
         () => run_command(command),
         _ => run_command(command),
       )

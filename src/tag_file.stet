@@ -6,7 +6,8 @@ import ./tag { Image, Problem, Slot, image_size }
 import ./update
 import ./warning
 
-// How long to wait for a lock before saying so.
+// How long to wait for another program before saying so. A longer wait is made of several of these,
+// since Stet has a notice of its own for one with no end.
 const patience = 10s
 
 // The plan was begun, and there's no telling whether the file has the wash.
@@ -19,13 +20,31 @@ pub unique type Locked {
   pub readonly image: Image,
 } must finish
 
-// Fails if the name is taken, so that no tag's history is overwritten.
-pub fn create(path: Path, image: Image) {
+// Fails if the name is taken, so that no tag's history is overwritten. It waits for any other run
+// that's creating the same file.
+pub fn create(path: Path, image: Image, name: Str) {
   claim never uses files except [io.save_new]
-  claim before io.save_new(name, contents, _) { name == path and contents == image[..] }
+  claim before io.save_new(saved, contents, wait) {
+    saved == path and contents == image[..] and wait <= patience
+  }
+
   claim succeeds == (io.save_new returned _)
 
-  io.save_new(path, image)
+  if try_create(path, image) { return }
+  print_wait_notice(name)
+  while not try_create(path, image) {}
+}
+
+// Returns false if another run was creating the file for the whole wait. A disk can also say that
+// it's busy, at once, and that's a failure like any other.
+fn try_create(path: Path, image: Image) -> Bool {
+  start = Clock.monotonic()
+  io.save_new(path, image, wait: patience) catch e {
+    if e.reason == :busy and Clock.monotonic() - start >= patience { return false }
+    fail e
+  }
+
+  true
 }
 
 pub fn read(path: Path) -> Image {
@@ -95,8 +114,7 @@ pub fn lock(path: Path, name: Str) -> Locked {
   Locked { file, path, image }
 }
 
-// Waits however long it takes, a little at a time, since Stet has a notice of its own for a wait
-// with no end.
+// Waits however long it takes.
 fn wait_for_lock(file: io.File, name: Str) {
   claim never uses files except [io.File.lock]
   claim before io.File.lock(_, wait, is_shared) {
@@ -117,7 +135,7 @@ fn wait_for_lock(file: io.File, name: Str) {
   }
 
   if try_lock(file) { return }
-  io.print_error("linentag: {name}: waiting for another program to finish with it")
+  print_wait_notice(name)
   while not try_lock(file) {}
 }
 
@@ -125,6 +143,10 @@ fn wait_for_lock(file: io.File, name: Str) {
 fn try_lock(file: io.File) -> Bool {
   file.lock(wait: patience) catch io.Error { reason: :busy, .. } { return false }
   true
+}
+
+fn print_wait_notice(name: Str) {
+  io.print_error("linentag: {name}: waiting for another program to finish with it")
 }
 
 // Gives the file back as it is.
