@@ -57,6 +57,9 @@ pub fn wash(files: [cli.File], day: u16, is_resumed: Bool, limit: Limit?, is_qui
     if not is_quiet or is_urgent(outcome, limit) { has_line(name, outcome) }
   }
 
+  // Each line is of the file that has just had its turn.
+  claim before tally.line(_, outcome, _) { last wash_file returned latest and latest == outcome }
+
   // A quiet load has a line for no other, unless that line marks its item to retire.
   claim before tally.line(_, outcome, is_marked) {
     not is_quiet or is_marked or outcome is :failed | :interrupted(_)

@@ -132,6 +132,7 @@ fn wait_for_lock(file: io.File, name: Str) {
   claim before io.print_error(line) {
     line == "linentag: {name}: waiting for another program to finish with it"
       and io.File.lock.calls.size == 1
+      and any io.File.lock failed failure { failure.reason == :busy }
   }
 
   if try_lock(file) { return }
