@@ -49,6 +49,8 @@ Rules 2 to 9 cover each wash in a load, with or without `--quiet`, as they do `u
 - A load prints a line break in a file's name as `\x0a` or `\x0d`, so that each file keeps to one line.
   On standard error it also escapes bytes that aren't UTF-8, and control characters other than tabs
   and color codes. `update` and `create` name their file the same way in the notice of a long wait.
+- In a folder like /tmp (mode 1777), a tag can't be washed if it's another user's or has a second hard
+  link. That's a guard of Stet's, which adds a line of its own to standard error.
 - A file name that's empty or `-` is a bad argument, so a load that has one washes nothing.
 - A load that has lost a line of output still tries to print the rest. It says so once, at the end, on
   standard error, whatever its exit code.

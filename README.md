@@ -95,8 +95,8 @@ file:
     linentag: d.tag: no such file or folder
 
 `--limit` takes 1 to 65,535. A washed or already washed item is marked `retire` if its count is at or
-above that, and its wash is still recorded. So is a repeat whose own count is, unless its item has
-already been marked in this run. The total counts that file as repeated and to retire:
+above that, and its wash is still recorded. A repeat is marked if its own count is at or above the limit,
+unless its item has already been marked in this run. The total counts it as repeated and to retire:
 
     worn.tag: repeat of old.tag, washes 150, retire
 
@@ -241,8 +241,9 @@ the trusted one again. Its value is the same, and the update then stops.
 - How arguments are read, including `--item`'s hex digits, and that a command with no `--date`
   isn't refused without cause.
 - That error messages are printed, what they say, and which refusals exit with 1 and which with 2.
-- That a failed sync prints only its reason, and a failed close nothing. test/faults.py fails the real
-  calls, where it can run `strace`.
+- That `update` and `wash` print only the reason for a failed sync, and that they and `decode` print
+  nothing for a failed close. test/faults.py fails the real calls, where it can run `strace`.
+- That `create` gives its notice of a long wait, and goes on waiting.
 - That the layout is FORMAT.md's, by comparison with a second implementation in test/model.py.
 - That a record with any one byte changed is never trusted. Wider damage can match the checksum by
   chance, about once in four billion times. A forged record is trusted, and so is one that's copied
