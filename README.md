@@ -141,6 +141,13 @@ for a lock, a bad argument and lost output.
 It also still warns of a damaged or unfinished record, whether that's about to be written over or is on
 an already washed tag. Nothing else in the load would show that the item's count may be short.
 
+## Limits
+- In a folder of mode 1777, such as /tmp, a tag that's another user's or has a second hard link is
+  refused. Move it to another folder. The refusal comes with an extra line that suggests removing the
+  file, but don't do that, since the item's history would be lost.
+- Each wash takes 11 syncs, so a load is slow on a disk with slow syncs. At 10 ms a sync, 500 tags take
+  about a minute.
+
 ## What's proved
 An update's *plan* is the ten one-byte writes that record a wash, in FORMAT.md's order.
 
