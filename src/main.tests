@@ -4,8 +4,10 @@ import tasks
 import server/scenarios {
   CommandResult, check_all_or_nothing, check_concurrent, read_file_bytes, run_command, write_file,
 }
-import ./record { Record }
-import ./samples { bytes_of, created_hex, washed_hex }
+import ./samples {
+  Contents, bytes_of, created_hex, damaged, day_of, example_item, intact, new_tag, tag_of,
+  unfinished, washed_hex,
+}
 import ./update
 
 const create_new = "create new --item E004015012345678 --date 2027-01-06"
@@ -16,8 +18,11 @@ const created_text = "item: E004015012345678\nwashes: 0\ndate: 2027-01-06\n"
 const washed_text = "item: E004015012345678\nwashes: 1\ndate: 2027-01-08\n"
   + "record A: spare, sequence 0\nrecord B: trusted, sequence 1\n"
 
-// The first 14 bytes of item 4C494E454E30303F.
-const linen_header_hex = "4c014c494e454e30303f4c171166"
+// An offset in each part of an image.
+const in_signature = 1
+const in_identity = 5
+const in_record_a = 16
+const in_record_b = 25
 
 const no_record = "neither wash record is intact, so the wash count is unknown"
 
@@ -35,6 +40,10 @@ fn with_tool(settings: [Str] = [], scene: fn()) {
     files: [("tag", bytes_of(washed_hex))],
     scene,
   )
+}
+
+fn write_tag(name: Str, item: u64, a: Contents, b: Contents) {
+  write_file(name, tag_of(item, a, b))
 }
 
 fn date_warning(date: Str, last_date: Str) -> Text {
@@ -147,7 +156,7 @@ test "decode shows the newest record, or the other if that's damaged" with scena
   with_tool(() => {
     expect run_command("decode tag") == CommandResult { stdout: washed_text }
 
-    write_file("tag", damaged_at([25]))
+    write_file("tag", damaged_at([in_record_b]))
     expect run_command("decode tag")
       == CommandResult { stdout: created_text.replace("blank or unfinished", "damaged") }
   })
@@ -155,7 +164,7 @@ test "decode shows the newest record, or the other if that's damaged" with scena
 
 test "decode says so if neither record is intact" with scenarios {
   with_tool(() => {
-    write_file("tag", damaged_at([16, 25]))
+    write_file("tag", damaged_at([in_record_a, in_record_b]))
     expect run_command("decode tag") == CommandResult {
       ..refusal(1, no_record),
       stdout: "item: E004015012345678\nrecord A: damaged\nrecord B: damaged\n",
@@ -165,7 +174,7 @@ test "decode says so if neither record is intact" with scenarios {
 
 test "decode says that neither record is intact even if its output is lost" with scenarios {
   with_tool(() => {
-    write_file("tag", damaged_at([16, 25]))
+    write_file("tag", damaged_at([in_record_a, in_record_b]))
     process = scenarios.start_command("decode tag")
     process.close_output()
     exit_code = process.wait_for_exit(1m)
@@ -179,8 +188,8 @@ test "a file that isn't a tag's image is refused" with scenarios {
     for (bytes, message) in [
       (bytes_of(""), "not a linen tag image: it isn't 32 bytes long"),
       (bytes_of(washed_hex + "00"), "not a linen tag image: it isn't 32 bytes long"),
-      (damaged_at([1]), "not a version 1 linen tag image: it doesn't begin with 4C 01"),
-      (damaged_at([5]), "the item's identity is damaged"),
+      (damaged_at([in_signature]), "not a version 1 linen tag image: it doesn't begin with 4C 01"),
+      (damaged_at([in_identity]), "the item's identity is damaged"),
     ] {
       write_file("tag", bytes)
       expect run_command("decode tag") == refusal(1, message)
@@ -247,7 +256,7 @@ test "an update records nothing if it can't tell today's date, until it's given 
 
 test "update warns of a damaged record, and writes over it" with scenarios {
   with_tool(() => {
-    write_file("tag", damaged_at([25]))
+    write_file("tag", damaged_at([in_record_b]))
     expect run_command("update tag --date 2027-01-08")
       == CommandResult { stdout: washed_text, stderr: b_is_damaged }
     expect read_file_bytes("tag") == bytes_of(washed_hex)
@@ -256,7 +265,12 @@ test "update warns of a damaged record, and writes over it" with scenarios {
 
 test "a damaged record is only warned of until it has been replaced" with scenarios {
   with_tool(() => {
-    write_file("tag", bytes_of(linen_header_hex + "28002a266712412731" + "29006b266a5052180b"))
+    write_tag(
+      "tag",
+      a_item,
+      intact(sequence: 40, washes: 42, date: "2026-12-01"),
+      damaged(sequence: 41, washes: 43, date: "2026-12-04"),
+    )
     expect run_command("update tag --date 2027-01-06") == CommandResult {
       stdout: "item: 4C494E454E30303F\nwashes: 43\ndate: 2027-01-06\n"
         + "record A: spare, sequence 40\nrecord B: trusted, sequence 41\n",
@@ -270,16 +284,16 @@ test "a damaged record is only warned of until it has been replaced" with scenar
   })
 }
 
-test "a worn tag that loses every wash gets a warning each time" with scenarios {
+test "a failing tag that loses every wash gets a warning each time" with scenarios {
   with_tool(() => {
-    write_file("tag", tag.create(1, 40, 9867))
+    write_file("tag", new_tag(1, washes: 40, date: "2027-01-06"))
     for wash in 0..30 {
       outcome = run_command("update tag --date 2027-01-06")
       expect outcome.exit_code == 0 and state_in(outcome.stdout) == "washes: 41, date: 2027-01-06"
       expect outcome.stderr == if wash == 0 { "" } else { b_is_damaged }
 
       var bytes = read_file_bytes("tag") else panic("the file is gone")
-      bytes[25] ^= 1
+      bytes[in_record_b] ^= 1
       write_file("tag", bytes)
     }
   })
@@ -358,7 +372,12 @@ test "today's date is warned of too, if it's before the tag's last" with scenari
 
 test "the record's warning comes before the date's" with scenarios {
   with_tool(() => {
-    write_file("tag", bytes_of(linen_header_hex + "08007d266c5d3b6448" + "07003c2667497b4026"))
+    write_tag(
+      "tag",
+      a_item,
+      damaged(sequence: 8, washes: 61, date: "2026-12-06"),
+      intact(sequence: 7, washes: 60, date: "2026-12-01"),
+    )
     expect run_command("update tag --date 2026-01-06") == CommandResult {
       stdout: "item: 4C494E454E30303F\nwashes: 61\ndate: 2026-01-06\n"
         + "record A: trusted, sequence 8\nrecord B: spare, sequence 7\n",
@@ -370,7 +389,7 @@ test "the record's warning comes before the date's" with scenarios {
 test "an interrupted update has given its warnings, ahead of its error" with scenarios {
   good_syncs = each(0..=10)
   with_tool(() => {
-    write_file("tag", damaged_at([25]))
+    write_file("tag", damaged_at([in_record_b]))
     scenarios.main_host().set_disk_fault(:error_after(good_syncs))
     outcome = run_command("update tag --date 2027-01-05")
     expect outcome.exit_code == if good_syncs == 0 { 2 } else { 3 }
@@ -381,16 +400,24 @@ test "an interrupted update has given its warnings, ahead of its error" with sce
 }
 
 test "a refused update gives no warning" with scenarios {
+  dead = tag_of(
+    a_item,
+    damaged(sequence: 8, washes: 61, date: "2026-12-06"),
+    damaged(sequence: 7, washes: 60, date: "2026-12-01"),
+  )
+  var wrong_identity = tag_of(
+    a_item,
+    intact(sequence: 8, washes: 61, date: "2026-12-06"),
+    intact(sequence: 7, washes: 60, date: "2026-12-01"),
+  )
+  wrong_identity[9] ^= 0x40
   with_tool(() => {
-    var full = tag.create(1, 65_535, 9867)
+    var full = new_tag(1, washes: 65_535, date: "2027-01-06")
     full[23] = 0
     for (bytes, message) in [
-      (bytes_of(linen_header_hex + "08007d266c5d3b6448" + "07007c2667497b4026"), no_record),
-      (
-        bytes_of("4c014c494e454e30307f4c171166" + "08003d266c5d3b6448" + "07003c2667497b4026"),
-        "the item's identity is damaged",
-      ),
-      (copy full[..], "the wash count is already 65535, the most that a tag can hold"),
+      (dead, no_record),
+      (wrong_identity, "the item's identity is damaged"),
+      (full, "the wash count is already 65535, the most that a tag can hold"),
     ] {
       write_file("tag", bytes)
       for date in ["2026-01-06", "2027-01-06"] {
@@ -398,7 +425,7 @@ test "a refused update gives no warning" with scenarios {
       }
     }
 
-    write_file("tag", damaged_at([25]))
+    write_file("tag", damaged_at([in_record_b]))
     expect run_command("update tag --date 1999-12-31")
       == refusal(2, "a tag can only hold a date from 2000-01-01 to 2179-06-06")
   })
@@ -410,15 +437,15 @@ test "a refused update changes nothing" with scenarios {
       == refusal(2, "a tag can only hold a date from 2000-01-01 to 2179-06-06")
     expect read_file_bytes("tag") == bytes_of(washed_hex)
 
-    write_file("tag", damaged_at([16, 25]))
+    write_file("tag", damaged_at([in_record_a, in_record_b]))
     expect run_command("update tag") == refusal(1, no_record)
-    expect read_file_bytes("tag") == damaged_at([16, 25])
+    expect read_file_bytes("tag") == damaged_at([in_record_a, in_record_b])
 
-    full = tag.create(1, 65_535, 0)
+    full = new_tag(1, washes: 65_535, date: "2000-01-01")
     write_file("tag", full)
     expect run_command("update tag")
       == refusal(1, "the wash count is already 65535, the most that a tag can hold")
-    expect read_file_bytes("tag") == full[..]
+    expect read_file_bytes("tag") == full
   })
 }
 
@@ -460,8 +487,8 @@ test "three updates at once are each shown their own count" with scenarios {
 }
 
 test "an update stops if another tag's image is copied over its file" with scenarios {
-  other = tag.create(0xbb, 7, 9000)
-  other_washed = update.apply(other, update.plan(other, 9870))
+  other = tag.create(0xbb, 7, day_of("2024-08-22"))
+  other_washed = update.apply(other, update.plan(other, day_of("2027-01-09")))
   operation = each(1..=past_last_operation)
   with_tool(() => {
     (outcome, was_copied) = update_disturbed_at(operation, () => write_file("tag", other))
@@ -537,7 +564,8 @@ test "kills, power cuts and disk failures never lose a wash or invent one" with 
     image = tag.parse(read_file_bytes("tag") else panic("the file is gone"))
     current = tag.trusted(image) else panic("neither record is intact")
     expect 1 + finished <= current.record.washes <= 4
-    expect current.record.day == if current.record.washes == 1 { 9869 } else { 9870 }
+    date = if current.record.washes == 1 { "2027-01-08" } else { "2027-01-09" }
+    expect current.record.day == day_of(date)
   })
 }
 
@@ -621,16 +649,46 @@ test "an update whose output is lost says that it finished" with scenarios {
 
 // Loads
 
-const a_hex = linen_header_hex + "0e002d266f57546322" + "0f002e26760c195c0b"
-const b_hex = "4c014c494e454e30304f1c12605a" + "140061267a69597c4e" + "150062267f26151f28"
-const c_hex = "4c014c494e454e30305308133c15" + "1e003f26764c7d2b7e" + "1f0040267b5001511e"
+const a_item: u64 = 0x4c49_4e45_4e30_303f
 
-// These are a.tag with a damaged record B, and with both records damaged.
-const worn_hex = linen_header_hex + "0e002d266f57546322" + "0f006e26760c195c0b"
-const dead_hex = linen_header_hex + "0e006d266f57546322" + "0f006e26760c195c0b"
+const a_tag = tag_of(
+  a_item,
+  intact(sequence: 14, washes: 45, date: "2026-12-09"),
+  intact(sequence: 15, washes: 46, date: "2026-12-16"),
+)
+
+const b_tag = tag_of(
+  0x4c49_4e45_4e30_304f,
+  intact(sequence: 20, washes: 97, date: "2026-12-20"),
+  intact(sequence: 21, washes: 98, date: "2026-12-25"),
+)
+
+const c_tag = tag_of(
+  0x4c49_4e45_4e30_3053,
+  intact(sequence: 30, washes: 63, date: "2026-12-16"),
+  intact(sequence: 31, washes: 64, date: "2026-12-21"),
+)
+
+// This is a.tag with a damaged record B.
+const damaged_tag = tag_of(
+  a_item,
+  intact(sequence: 14, washes: 45, date: "2026-12-09"),
+  damaged(sequence: 15, washes: 46, date: "2026-12-16"),
+)
+
+// This is a.tag with both records damaged.
+const dead_tag = tag_of(
+  a_item,
+  damaged(sequence: 14, washes: 45, date: "2026-12-09"),
+  damaged(sequence: 15, washes: 46, date: "2026-12-16"),
+)
 
 // This has a.tag's identity, and more washes.
-const copy_hex = linen_header_hex + "1e003f26764c7d2b7e" + "1f0040267b5001511e"
+const copy_tag = tag_of(
+  a_item,
+  intact(sequence: 30, washes: 63, date: "2026-12-16"),
+  intact(sequence: 31, washes: 64, date: "2026-12-21"),
+)
 
 const a_washed = "a.tag: washed, item 4C494E454E30303F, washes 47"
 const b_washed = "b.tag: washed, item 4C494E454E30304F, washes 99"
@@ -638,10 +696,9 @@ const b_washed = "b.tag: washed, item 4C494E454E30304F, washes 99"
 // The machine starts with three items, which have had 46, 98 and 64 washes.
 fn with_load(scene: fn()) {
   with_tool(["TZ=UTC"], () => {
-    for (name, hex) in [("a.tag", a_hex), ("b.tag", b_hex), ("c.tag", c_hex)] {
-      write_file(name, bytes_of(hex))
-    }
-
+    write_file("a.tag", a_tag)
+    write_file("b.tag", b_tag)
+    write_file("c.tag", c_tag)
     scene()
   })
 }
@@ -666,7 +723,7 @@ test "a load updates each file in order, and prints a total" with scenarios {
       ]),
     }
 
-    write_file("tag", bytes_of(a_hex))
+    write_file("tag", a_tag)
     expect run_command("update tag --date 2027-01-06").exit_code == 0
     expect read_file_bytes("a.tag") == read_file_bytes("tag")
 
@@ -695,11 +752,11 @@ test "a bad tag is named and left alone, and the load goes on" with scenarios {
   (bytes, reason) = each(
     (bytes_of(""), "not a linen tag image: it isn't 32 bytes long"),
     (bytes_of(washed_hex + "00"), "not a linen tag image: it isn't 32 bytes long"),
-    (damaged_at([1]), "not a version 1 linen tag image: it doesn't begin with 4C 01"),
-    (damaged_at([5]), "the item's identity is damaged"),
-    (bytes_of(dead_hex), no_record),
+    (damaged_at([in_signature]), "not a version 1 linen tag image: it doesn't begin with 4C 01"),
+    (damaged_at([in_identity]), "the item's identity is damaged"),
+    (dead_tag, no_record),
     (
-      copy tag.create(1, 65_535, 65_535)[..],
+      new_tag(1, washes: 65_535, date: "2179-06-06"),
       "the wash count is already 65535, the most that a tag can hold",
     ),
   )
@@ -723,7 +780,7 @@ test "a bad tag is named and left alone, and the load goes on" with scenarios {
 
 test "a load's warnings name their file" with scenarios {
   with_load(() => {
-    write_file("a.tag", bytes_of(worn_hex))
+    write_file("a.tag", damaged_tag)
     outcome = run_command("wash a.tag b.tag --date 2026-12-20")
     expect outcome.exit_code == 0
     expect outcome.stderr == lines_of([
@@ -752,7 +809,7 @@ test "a file is interrupted where an update would exit with 3, and otherwise fai
     ])
     [a_reason, b_reason] = outcome.stderr.lines() else panic("expected a reason for each file")
     expect a_reason.starts_with("linentag: a.tag: ") and b_reason.starts_with("linentag: b.tag: ")
-    expect read_file_bytes("b.tag") == bytes_of(b_hex)
+    expect read_file_bytes("b.tag") == b_tag
   })
 }
 
@@ -772,7 +829,7 @@ test "a load with a bad argument prints no line and changes no tag" with scenari
   with_load(() => {
     outcome = run_command("wash {arguments}")
     expect outcome.exit_code == 2 and outcome.stdout == "" and outcome.stderr != ""
-    expect read_file_bytes("a.tag") == bytes_of(a_hex)
+    expect read_file_bytes("a.tag") == a_tag
   })
 }
 
@@ -789,17 +846,16 @@ test "two loads at once both count, even in opposite orders" with scenarios {
 
 test "only the first of an item's files that doesn't fail is washed" with scenarios {
   with_load(() => {
-    for (name, hex) in [("dead.tag", dead_hex), ("worn.tag", worn_hex), ("copy.tag", copy_hex)] {
-      write_file(name, bytes_of(hex))
-    }
-
-    expect wash("dead.tag missing.tag worn.tag copy.tag dead.tag b.tag") == CommandResult {
+    write_file("dead.tag", dead_tag)
+    write_file("damaged.tag", damaged_tag)
+    write_file("copy.tag", copy_tag)
+    expect wash("dead.tag missing.tag damaged.tag copy.tag dead.tag b.tag") == CommandResult {
       exit_code: 1,
       stdout: lines_of([
         "dead.tag: failed",
         "missing.tag: failed",
-        "worn.tag: washed, item 4C494E454E30303F, washes 46",
-        "copy.tag: repeat of worn.tag",
+        "damaged.tag: washed, item 4C494E454E30303F, washes 46",
+        "copy.tag: repeat of damaged.tag",
         "dead.tag: failed",
         b_washed,
         "total: 2 washed, 0 already washed, 1 repeated, 3 failed, 0 interrupted",
@@ -807,23 +863,24 @@ test "only the first of an item's files that doesn't fail is washed" with scenar
       stderr: lines_of([
         "linentag: dead.tag: {no_record}",
         "linentag: missing.tag: no such file or folder",
-        "linentag: warning: worn.tag: record B is damaged, so the count may be short",
+        "linentag: warning: damaged.tag: record B is damaged, so the count may be short",
         "linentag: dead.tag: {no_record}",
       ]),
     }
 
-    expect read_file_bytes("copy.tag") == bytes_of(copy_hex)
+    expect read_file_bytes("copy.tag") == copy_tag
   })
 }
 
-test "a repeat names the first file, and gets no warning even if it's worn or full" with scenarios {
+test "a repeat names the first file, and gets no warning even if it's damaged or full"
+    with scenarios {
   with_load(() => {
-    write_file("worn", bytes_of(worn_hex))
-    write_file("full", tag.create(0x4c49_4e45_4e30_303f, 65_535, 65_535))
-    expect wash("a.tag worn ./a.tag full a.tag") == CommandResult {
+    write_file("damaged", damaged_tag)
+    write_file("full", new_tag(a_item, washes: 65_535, date: "2179-06-06"))
+    expect wash("a.tag damaged ./a.tag full a.tag") == CommandResult {
       stdout: lines_of([
         a_washed,
-        "worn: repeat of a.tag",
+        "damaged: repeat of a.tag",
         "./a.tag: repeat of a.tag",
         "full: repeat of a.tag",
         "a.tag: repeat of a.tag",
@@ -831,7 +888,7 @@ test "a repeat names the first file, and gets no warning even if it's worn or fu
       ]),
     }
 
-    expect washes_in("a.tag") == 47 and read_file_bytes("worn") == bytes_of(worn_hex)
+    expect washes_in("a.tag") == 47 and read_file_bytes("damaged") == damaged_tag
   })
 }
 
@@ -871,7 +928,7 @@ test "a resumed load washes a tag that was created that day, once" with scenario
 test "an already washed tag is warned of its damage, is left alone and makes a repeat"
     with scenarios {
   with_load(() => {
-    write_file("tag", damaged_at([16]))
+    write_file("tag", damaged_at([in_record_a]))
     write_file("copy", bytes_of(created_hex))
     expect run_command("wash tag copy --date 2027-01-08 --resume") == CommandResult {
       stdout: lines_of([
@@ -882,7 +939,7 @@ test "an already washed tag is warned of its damage, is left alone and makes a r
       stderr: "linentag: warning: tag: record A is damaged, so the count may be short\n",
     }
 
-    expect read_file_bytes("tag") == damaged_at([16])
+    expect read_file_bytes("tag") == damaged_at([in_record_a])
     expect read_file_bytes("copy") == bytes_of(created_hex)
   })
 }
@@ -890,7 +947,7 @@ test "an already washed tag is warned of its damage, is left alone and makes a r
 test "a resumed load doesn't count twice after a load with another date" with scenarios {
   other_date = each("2027-01-04", "2027-01-06")
   with_load(() => {
-    write_file("a.tag", tag.create(0xa, 147, 9862))
+    write_file("a.tag", new_tag(0xa, washes: 147, date: "2027-01-01"))
     expect run_command("wash a.tag --date 2027-01-05").exit_code == 0
     expect run_command("wash a.tag --date {other_date}").exit_code == 0
     washed = read_file_bytes("a.tag")
@@ -908,13 +965,26 @@ test "a resumed load doesn't count twice after a load with another date" with sc
 
 test "a tag whose spare record has the load's date is shown with its trusted count" with scenarios {
   with_tool(() => {
-    for (name, hex) in [
-      ("a.tag", "4c014c494e454e303002147f5d77" + "27002f267565630343" + "280030267669402165"),
-      ("b.tag", "4c014c494e454e30301e007e0138" + "12003d26746407733d" + "11003c26755562534c"),
-      ("c.tag", "4c014c494e454e30302358164d29" + "53001f26703d305453" + "5400202673392e7b54"),
-    ] {
-      write_file(name, bytes_of(hex))
-    }
+    write_tag(
+      "a.tag",
+      0x4c49_4e45_4e30_3002,
+      intact(sequence: 39, washes: 47, date: "2026-12-15"),
+      intact(sequence: 40, washes: 48, date: "2026-12-16"),
+    )
+
+    write_tag(
+      "b.tag",
+      0x4c49_4e45_4e30_301e,
+      intact(sequence: 18, washes: 61, date: "2026-12-14"),
+      intact(sequence: 17, washes: 60, date: "2026-12-15"),
+    )
+
+    write_tag(
+      "c.tag",
+      0x4c49_4e45_4e30_3023,
+      intact(sequence: 83, washes: 31, date: "2026-12-10"),
+      intact(sequence: 84, washes: 32, date: "2026-12-13"),
+    )
 
     expect run_command("wash a.tag b.tag c.tag a.tag --date 2026-12-15 --limit 61 --resume")
       == CommandResult {
@@ -946,13 +1016,26 @@ test "a tag whose spare record has the load's date is shown with its trusted cou
 
 test "a spare record with sequence 0 is a creation if it's A, and a wash if it's B" with scenarios {
   with_tool(() => {
-    for (name, hex) in [
-      ("created.tag", "4c014c494e454e30303f4c171166" + "00001626753d382e48" + "01001726787f2b1172"),
-      ("wrapped.tag", "4c014c494e454e30304f1c12605a" + "01001726787f2b1172" + "00001626753d382e48"),
-      ("twice.tag", "4c014c494e454e30305308133c15" + "0f007726766f744934" + "10007826786120235d"),
-    ] {
-      write_file(name, bytes_of(hex))
-    }
+    write_tag(
+      "created.tag",
+      a_item,
+      intact(sequence: 0, washes: 22, date: "2026-12-15"),
+      intact(sequence: 1, washes: 23, date: "2026-12-18"),
+    )
+
+    write_tag(
+      "wrapped.tag",
+      0x4c49_4e45_4e30_304f,
+      intact(sequence: 1, washes: 23, date: "2026-12-18"),
+      intact(sequence: 0, washes: 22, date: "2026-12-15"),
+    )
+
+    write_tag(
+      "twice.tag",
+      0x4c49_4e45_4e30_3053,
+      intact(sequence: 15, washes: 119, date: "2026-12-16"),
+      intact(sequence: 16, washes: 120, date: "2026-12-18"),
+    )
 
     expect run_command("wash created.tag wrapped.tag twice.tag --date 2026-12-15 --resume")
       == CommandResult {
@@ -1003,13 +1086,14 @@ test "two resumed loads at once wash each tag once between them" with scenarios 
 
 test "a load that's cut off anywhere and resumed gives each tag one wash" with scenarios {
   // One tag was created on the load's date, and the other's sequence is about to wrap.
-  wrapping = samples.image_of(
-    :intact(Record { sequence: 253, washes: 39, day: 9000 }),
-    :intact(Record { sequence: 254, washes: 40, day: 9001 }),
+  wrapping = tag_of(
+    example_item,
+    intact(sequence: 253, washes: 39, date: "2024-08-22"),
+    intact(sequence: 254, washes: 40, date: "2024-08-23"),
   )
 
   with_tool(() => {
-    write_file("new", tag.create(1, 40, 9867))
+    write_file("new", new_tag(1, washes: 40, date: "2027-01-06"))
     write_file("old", wrapping)
     reported = simulate(() => wash("new old new").stdout + wash("new old new --resume").stdout)
     scenarios.main_host().power_loss()
@@ -1043,7 +1127,7 @@ test "--limit marks the items to retire, and their washes are still recorded" wi
       ]),
     }
 
-    write_file("new.tag", tag.create(1, 65_535, 9867))
+    write_file("new.tag", new_tag(1, washes: 65_535, date: "2027-01-06"))
     full = "linentag: new.tag: the wash count is already 65535, the most that a tag can hold"
     expect wash("new.tag a.tag new.tag --limit 48") == CommandResult {
       exit_code: 1,
@@ -1059,10 +1143,19 @@ test "--limit marks the items to retire, and their washes are still recorded" wi
 }
 
 test "a worn-out repeat is marked to retire, once, and isn't written to" with scenarios {
-  header = "4c014c494e454e30306e507b7004"
-  worn = bytes_of(header + "7b00672672786d6852" + "7c006826742872564a")
+  item: u64 = 0x4c49_4e45_4e30_306e
+  worn = tag_of(
+    item,
+    intact(sequence: 123, washes: 103, date: "2026-12-12"),
+    intact(sequence: 124, washes: 104, date: "2026-12-14"),
+  )
   with_tool(() => {
-    write_file("old.tag", bytes_of(header + "4b0029266c59474d7d" + "4c002a266e072f4e18"))
+    write_tag(
+      "old.tag",
+      item,
+      intact(sequence: 75, washes: 41, date: "2026-12-06"),
+      intact(sequence: 76, washes: 42, date: "2026-12-08"),
+    )
     write_file("worn.tag", worn)
     expect run_command("wash old.tag worn.tag worn.tag --date 2026-12-15 --limit 104 --quiet")
       == CommandResult {
@@ -1118,8 +1211,8 @@ test "an item is marked to retire once if any of its files is worn out, and othe
 ) with scenarios {
   with_tool(() => {
     for number, drawn in tags {
-      image = tag.create(drawn.item, drawn.washes - 1, 9860)
-      day = u16(if drawn.is_washed_today { 9867 } else { 9860 })
+      image = tag.create(drawn.item, drawn.washes - 1, day_of("2026-12-30"))
+      day = day_of(if drawn.is_washed_today { "2027-01-06" } else { "2026-12-30" })
       write_file("{number}", update.apply(image, update.plan(image, day)))
     }
 
@@ -1142,7 +1235,7 @@ test "an item is marked to retire once if any of its files is worn out, and othe
 
 test "--limit takes 1 to 65,535" with scenarios {
   with_load(() => {
-    write_file("copy.tag", bytes_of(copy_hex))
+    write_file("copy.tag", copy_tag)
     for limit in ["0", "-1", "65536", "ten", "1.5"] {
       outcome = wash("copy.tag --limit {limit}")
       expect outcome.exit_code == 2 and outcome.stdout == "" and outcome.stderr.contains("--limit")
@@ -1188,8 +1281,8 @@ test "a quiet load lists the items to retire, whether washed or already washed" 
 
 test "a quiet load lists each file that failed, and gives its reason" with scenarios {
   with_load(() => {
-    write_file("dead.tag", bytes_of(dead_hex))
-    write_file("short.tag", bytes_of(c_hex)[..31])
+    write_file("dead.tag", dead_tag)
+    write_file("short.tag", c_tag[..31])
     expect wash("dead.tag a.tag short.tag b.tag dead.tag --limit 99 --quiet") == CommandResult {
       exit_code: 1,
       stdout: lines_of([
@@ -1218,7 +1311,7 @@ test "a quiet load reports a disk that fails at any byte just as a plain one doe
     expect plain.exit_code == if good_syncs == 0 { 1 } else { 3 }
 
     machine.set_disk_fault(:ok)
-    write_file("a.tag", bytes_of(a_hex))
+    write_file("a.tag", a_tag)
     machine.set_disk_fault(:error_after(good_syncs))
     expect wash("a.tag b.tag --quiet") == plain
     expect read_file_bytes("a.tag") == written
@@ -1252,10 +1345,12 @@ test "a late load that goes well prints just its total if it's quiet" with scena
 
 test "a quiet load still warns before it writes over a bad record, but not of the date"
     with scenarios {
-  (first_byte, state) = each(("0f", "damaged"), ("ff", "blank or unfinished"))
+  older = intact(sequence: 14, washes: 45, date: "2026-12-09")
+  newer = damaged(sequence: 15, washes: 46, date: "2026-12-16")
+  (bad, state) = each((newer, "damaged"), (unfinished(newer), "blank or unfinished"))
   with_load(() => {
-    write_file("a.tag", bytes_of(worn_hex[..46] + first_byte + worn_hex[48..]))
-    write_file("new.tag", tag.create(1, 0, 9867))
+    write_file("a.tag", tag_of(a_item, older, bad))
+    write_file("new.tag", new_tag(1, washes: 0, date: "2027-01-06"))
     expect run_command("wash a.tag new.tag b.tag --date 2026-01-06 --quiet") == CommandResult {
       stdout: "total: 3 washed, 0 already washed, 0 repeated, 0 failed, 0 interrupted\n",
       stderr: "linentag: warning: a.tag: record B is {state}, so the count may be short\n",
@@ -1264,9 +1359,10 @@ test "a quiet load still warns before it writes over a bad record, but not of th
 }
 
 test "a quiet resumed load warns that an already washed tag's newer record is bad" with scenarios {
-  (first_byte, state) = each(("28", "damaged"), ("ff", "blank or unfinished"))
-  bytes =
-    bytes_of("4c014c494e454e303072447a2c4b{first_byte}0026267601717367" + "2700652675186e0b55")
+  older = intact(sequence: 39, washes: 101, date: "2026-12-15")
+  newer = damaged(sequence: 40, washes: 102, date: "2026-12-16")
+  (bad, state) = each((newer, "damaged"), (unfinished(newer), "blank or unfinished"))
+  bytes = tag_of(0x4c49_4e45_4e30_3072, bad, older)
   with_tool(() => {
     write_file("a.tag", bytes)
 
@@ -1343,6 +1439,6 @@ test "only wash takes --quiet, and it still reports a bad argument" with scenari
   with_load(() => {
     outcome = run_command("{command} --quiet")
     expect outcome.exit_code == 2 and outcome.stdout == "" and outcome.stderr.contains(complaint)
-    expect read_file_bytes("a.tag") == bytes_of(a_hex) and read_file_bytes("new") is none
+    expect read_file_bytes("a.tag") == a_tag and read_file_bytes("new") is none
   })
 }
