@@ -10,28 +10,9 @@ import ./samples {
 }
 import ./update
 
-const create_new = "create new --item E004015012345678 --date 2027-01-06"
+// Running commands
 
-const created_text = "item: E004015012345678\nwashes: 0\ndate: 2027-01-06\n"
-  + "record A: trusted, sequence 0\nrecord B: blank or unfinished\n"
-
-const washed_text = "item: E004015012345678\nwashes: 1\ndate: 2027-01-08\n"
-  + "record A: spare, sequence 0\nrecord B: trusted, sequence 1\n"
-
-// An offset in each part of an image.
-const in_signature = 1
-const in_identity = 5
-const in_record_a = 16
-const in_record_b = 25
-
-const no_record = "neither wash record is intact, so the wash count is unknown"
-
-const b_is_damaged = "linentag: warning: record B is damaged, so the count may be short\n"
-
-const a_is_unfinished =
-  "linentag: warning: record A is blank or unfinished, so the count may be short\n"
-
-// The machine starts with FORMAT.md's example, in the file `tag`.
+// The machine starts with FORMAT.md's example in the file `tag`. It has had 1 wash, on 2027-01-08.
 fn with_tool(settings: [Str] = [], scene: fn()) {
   scenarios.run(
     main,
@@ -42,9 +23,139 @@ fn with_tool(settings: [Str] = [], scene: fn()) {
   )
 }
 
+// The machine also has a.tag, b.tag and c.tag, whose items have had 46, 98 and 64 washes.
+fn with_load(scene: fn()) {
+  with_tool(["TZ=UTC"], () => {
+    write_file("a.tag", a_tag)
+    write_file("b.tag", b_tag)
+    write_file("c.tag", c_tag)
+    scene()
+  })
+}
+
+const create_new = "create new --item E004015012345678 --date 2027-01-06"
+
+fn wash(arguments: Str) -> CommandResult { run_command("wash {arguments} --date 2027-01-06") }
+
 fn write_tag(name: Str, item: u64, a: Contents, b: Contents) {
   write_file(name, tag_of(item, a, b))
 }
+
+fn washes_in(name: Str) -> Int {
+  image = tag.parse(read_file_bytes(name) else panic("the file is gone"))
+  current = tag.trusted(image) else panic("neither record is intact")
+  current.record.washes
+}
+
+// Tags
+
+const a_item: u64 = 0x4c49_4e45_4e30_303f
+
+const a_tag = tag_of(
+  a_item,
+  intact(sequence: 14, washes: 45, date: "2026-12-09"),
+  intact(sequence: 15, washes: 46, date: "2026-12-16"),
+)
+
+const b_tag = tag_of(
+  0x4c49_4e45_4e30_304f,
+  intact(sequence: 20, washes: 97, date: "2026-12-20"),
+  intact(sequence: 21, washes: 98, date: "2026-12-25"),
+)
+
+const c_tag = tag_of(
+  0x4c49_4e45_4e30_3053,
+  intact(sequence: 30, washes: 63, date: "2026-12-16"),
+  intact(sequence: 31, washes: 64, date: "2026-12-21"),
+)
+
+// This is a.tag with a damaged record B.
+const damaged_tag = tag_of(
+  a_item,
+  intact(sequence: 14, washes: 45, date: "2026-12-09"),
+  damaged(sequence: 15, washes: 46, date: "2026-12-16"),
+)
+
+// This is a.tag with both records damaged.
+const dead_tag = tag_of(
+  a_item,
+  damaged(sequence: 14, washes: 45, date: "2026-12-09"),
+  damaged(sequence: 15, washes: 46, date: "2026-12-16"),
+)
+
+// This has a.tag's identity, and more washes.
+const copy_tag = tag_of(
+  a_item,
+  intact(sequence: 30, washes: 63, date: "2026-12-16"),
+  intact(sequence: 31, washes: 64, date: "2026-12-21"),
+)
+
+// An offset in each part of an image.
+const in_signature = 1
+const in_identity = 5
+const in_record_a = 16
+const in_record_b = 25
+
+// Returns FORMAT.md's example with one bit flipped at each offset.
+fn damaged_at(offsets: [Int]) -> List<u8> {
+  var bytes = bytes_of(washed_hex)
+  for at in offsets { bytes[at] ^= 1 }
+  bytes
+}
+
+// Returns the contents of files that every command refuses, each with its reason.
+fn malformed_files() -> List<(List<u8>, Text)> {
+  [
+    (bytes_of(""), wrong_size),
+    (bytes_of(washed_hex + "00"), wrong_size),
+    (damaged_at([in_signature]), wrong_signature),
+    (damaged_at([in_identity]), damaged_identity),
+  ]
+}
+
+// Standard output
+
+// The reports of FORMAT.md's example, before and after its wash.
+const created_text = "item: E004015012345678\nwashes: 0\ndate: 2027-01-06\n"
+  + "record A: trusted, sequence 0\nrecord B: blank or unfinished\n"
+
+const washed_text = "item: E004015012345678\nwashes: 1\ndate: 2027-01-08\n"
+  + "record A: spare, sequence 0\nrecord B: trusted, sequence 1\n"
+
+// A load's lines for the next wash of a.tag and of b.tag.
+const a_washed = "a.tag: washed, item 4C494E454E30303F, washes 47"
+const b_washed = "b.tag: washed, item 4C494E454E30304F, washes 99"
+
+fn lines_of(lines: [Str]) -> Text { lines.join("\n") + "\n" }
+
+// Returns a report's count and date, on one line.
+fn state_in(output: Str) -> Text {
+  output.lines().filter(line => line.starts_with("washes") or line.starts_with("date")).join(", ")
+}
+
+// Standard error
+
+// These are typed out, and not taken from the program, so that a change to its words fails a test.
+const wrong_size = "not a linen tag image: it isn't 32 bytes long"
+const wrong_signature = "not a version 1 linen tag image: it doesn't begin with 4C 01"
+const damaged_identity = "the item's identity is damaged"
+const no_record = "neither wash record is intact, so the wash count is unknown"
+const count_is_full = "the wash count is already 65535, the most that a tag can hold"
+const date_out_of_range = "a tag can only hold a date from 2000-01-01 to 2179-06-06"
+const no_such_file = "no such file or folder"
+const file_changed = "it has changed since it was read"
+const name_is_taken = "it already exists"
+const load_output_lost = "finished the load, but couldn't print all of it"
+
+fn refusal(exit_code: Int, reason: Str) -> CommandResult {
+  CommandResult { exit_code, stderr: "linentag: {reason}\n" }
+}
+
+fn record_warning(state: Str) -> Text {
+  "linentag: warning: record {state}, so the count may be short\n"
+}
+
+const b_is_damaged = record_warning("B is damaged")
 
 fn date_warning(date: Str, last_date: Str) -> Text {
   "linentag: warning: {date} is before the tag's last date, {last_date}\n"
@@ -54,37 +165,7 @@ fn wait_notice(name: Str) -> Text {
   "linentag: {name}: waiting for another program to finish with it\n"
 }
 
-fn refusal(exit_code: Int, message: Str) -> CommandResult {
-  CommandResult { exit_code, stderr: "linentag: {message}\n" }
-}
-
-// Returns FORMAT.md's example with one bit flipped at each offset.
-fn damaged_at(offsets: [Int]) -> List<u8> {
-  var bytes = bytes_of(washed_hex)
-  for at in offsets { bytes[at] ^= 1 }
-  bytes
-}
-
-// Returns a report's count and date, on one line.
-fn state_in(output: Str) -> Text {
-  output.lines().filter(line => line.starts_with("washes") or line.starts_with("date")).join(", ")
-}
-
-const past_last_operation = 110
-
-// Runs an update, and lets another program act just before one of its file operations. The second
-// result is false if the update had ended by then.
-fn update_disturbed_at(operation: Int, disturb: concurrent fn()) -> (CommandResult, Bool) {
-  (outcome, disturbed) = sim.pause_at_file_operation(
-    operation,
-    1m,
-    () => run_command("update tag --date 2027-01-09"),
-    _ => disturb(),
-  )
-
-  if operation == past_last_operation { expect disturbed is none }
-  (outcome, disturbed is not none)
-}
+// Tests
 
 test "create writes the image and shows it" with scenarios {
   with_tool(() => {
@@ -97,7 +178,7 @@ test "create writes the image and shows it" with scenarios {
 test "create never overwrites a file" with scenarios {
   with_tool(() => {
     expect run_command("create tag --item 0000000000000001")
-      == refusal(2, "\"tag\": it already exists")
+      == refusal(2, "\"tag\": {name_is_taken}")
     expect read_file_bytes("tag") == bytes_of(washed_hex)
   })
 }
@@ -110,7 +191,7 @@ test "create refuses values that a tag can't hold" with scenarios {
 
     for date in ["1999-12-31", "2179-06-07"] {
       expect run_command("create new --item E004015012345678 --date {date}")
-        == refusal(2, "a tag can only hold a date from 2000-01-01 to 2179-06-06")
+        == refusal(2, date_out_of_range)
     }
 
     for option in ["--washes 65536", "--washes -1", "--date 2027-02-29"] {
@@ -145,7 +226,7 @@ test "a create that waits long for another says so once, and goes on waiting" wi
       notice = wait_notice("{operation}")
       if second.stderr.starts_with(notice) { notices += 1 }
       expect first.stderr + second.stderr.trim_prefix(notice)
-        == "linentag: \"{operation}\": it already exists\n"
+        == "linentag: \"{operation}\": {name_is_taken}\n"
     }
 
     expect notices > 0
@@ -185,12 +266,7 @@ test "decode says that neither record is intact even if its output is lost" with
 
 test "a file that isn't a tag's image is refused" with scenarios {
   with_tool(() => {
-    for (bytes, message) in [
-      (bytes_of(""), "not a linen tag image: it isn't 32 bytes long"),
-      (bytes_of(washed_hex + "00"), "not a linen tag image: it isn't 32 bytes long"),
-      (damaged_at([in_signature]), "not a version 1 linen tag image: it doesn't begin with 4C 01"),
-      (damaged_at([in_identity]), "the item's identity is damaged"),
-    ] {
+    for (bytes, message) in malformed_files() {
       write_file("tag", bytes)
       expect run_command("decode tag") == refusal(1, message)
       expect run_command("update tag") == refusal(1, message)
@@ -198,7 +274,7 @@ test "a file that isn't a tag's image is refused" with scenarios {
     }
 
     for command in ["update new", "decode new"] {
-      expect run_command(command) == refusal(2, "\"new\": no such file or folder")
+      expect run_command(command) == refusal(2, "\"new\": {no_such_file}")
     }
   })
 }
@@ -239,7 +315,7 @@ test "an update records nothing if it can't tell today's date, until it's given 
     with scenarios {
   (time_zone, later, message) = each(
     ("No/Where", 0h, "TZ is No/Where"),
-    ("UTC", 24h * -365 * 30, "a tag can only hold a date from"),  // The clock has been reset.
+    ("UTC", 24h * -365 * 30, date_out_of_range),  // The clock has been reset.
   )
 
   with_tool(["TZ={time_zone}"], () => {
@@ -307,7 +383,7 @@ test "the update after an interrupted one warns of its unfinished record" with s
     machine.set_disk_fault(:ok)
 
     retry = run_command("update tag --date 2027-01-09")
-    expect retry.exit_code == 0 and retry.stderr == a_is_unfinished
+    expect retry.exit_code == 0 and retry.stderr == record_warning("A is blank or unfinished")
   })
 }
 
@@ -381,7 +457,7 @@ test "the record's warning comes before the date's" with scenarios {
     expect run_command("update tag --date 2026-01-06") == CommandResult {
       stdout: "item: 4C494E454E30303F\nwashes: 61\ndate: 2026-01-06\n"
         + "record A: trusted, sequence 8\nrecord B: spare, sequence 7\n",
-      stderr: b_is_damaged.replace("B", "A") + date_warning("2026-01-06", "2026-12-01"),
+      stderr: record_warning("A is damaged") + date_warning("2026-01-06", "2026-12-01"),
     }
   })
 }
@@ -399,54 +475,61 @@ test "an interrupted update has given its warnings, ahead of its error" with sce
   })
 }
 
-test "a refused update gives no warning" with scenarios {
+test "a refused update changes nothing and gives no warning" with scenarios {
   dead = tag_of(
     a_item,
     damaged(sequence: 8, washes: 61, date: "2026-12-06"),
     damaged(sequence: 7, washes: 60, date: "2026-12-01"),
   )
+
   var wrong_identity = tag_of(
     a_item,
     intact(sequence: 8, washes: 61, date: "2026-12-06"),
     intact(sequence: 7, washes: 60, date: "2026-12-01"),
   )
   wrong_identity[9] ^= 0x40
+  var full_and_damaged = new_tag(1, washes: 65_535, date: "2027-01-06")
+  full_and_damaged[23] = 0
+
   with_tool(() => {
-    var full = new_tag(1, washes: 65_535, date: "2027-01-06")
-    full[23] = 0
-    for (bytes, message) in [
+    for (bytes, reason) in [
       (dead, no_record),
-      (wrong_identity, "the item's identity is damaged"),
-      (full, "the wash count is already 65535, the most that a tag can hold"),
+      (damaged_at([in_record_a, in_record_b]), no_record),
+      (wrong_identity, damaged_identity),
+      (new_tag(1, washes: 65_535, date: "2000-01-01"), count_is_full),
+      (full_and_damaged, count_is_full),
     ] {
       write_file("tag", bytes)
-      for date in ["2026-01-06", "2027-01-06"] {
-        expect run_command("update tag --date {date}") == refusal(1, message)
+
+      // The first date is early enough for a warning, and the last command takes today's.
+      for option in [" --date 2026-01-06", " --date 2027-01-06", ""] {
+        expect run_command("update tag{option}") == refusal(1, reason)
+        expect read_file_bytes("tag") == bytes
       }
     }
 
-    write_file("tag", damaged_at([in_record_b]))
-    expect run_command("update tag --date 1999-12-31")
-      == refusal(2, "a tag can only hold a date from 2000-01-01 to 2179-06-06")
+    for bytes in [bytes_of(washed_hex), damaged_at([in_record_b])] {
+      write_file("tag", bytes)
+      expect run_command("update tag --date 1999-12-31") == refusal(2, date_out_of_range)
+      expect read_file_bytes("tag") == bytes
+    }
   })
 }
 
-test "a refused update changes nothing" with scenarios {
-  with_tool(() => {
-    expect run_command("update tag --date 1999-12-31")
-      == refusal(2, "a tag can only hold a date from 2000-01-01 to 2179-06-06")
-    expect read_file_bytes("tag") == bytes_of(washed_hex)
+const past_last_operation = 110
 
-    write_file("tag", damaged_at([in_record_a, in_record_b]))
-    expect run_command("update tag") == refusal(1, no_record)
-    expect read_file_bytes("tag") == damaged_at([in_record_a, in_record_b])
+// Runs an update, and lets another program act just before one of its file operations. The second
+// result is false if the update had ended by then.
+fn update_disturbed_at(operation: Int, disturb: concurrent fn()) -> (CommandResult, Bool) {
+  (outcome, disturbed) = sim.pause_at_file_operation(
+    operation,
+    1m,
+    () => run_command("update tag --date 2027-01-09"),
+    _ => disturb(),
+  )
 
-    full = new_tag(1, washes: 65_535, date: "2000-01-01")
-    write_file("tag", full)
-    expect run_command("update tag")
-      == refusal(1, "the wash count is already 65535, the most that a tag can hold")
-    expect read_file_bytes("tag") == full
-  })
+  if operation == past_last_operation { expect disturbed is none }
+  (outcome, disturbed is not none)
 }
 
 test "commands at once act as if one ran after the other" with scenarios {
@@ -501,7 +584,7 @@ test "an update stops if another tag's image is copied over its file" with scena
     } else {
       // Nothing can hold back a byte that was just about to be written.
       expect outcome.exit_code is 2 | 3 and outcome.stdout == ""
-      expect outcome.stderr.contains("it has changed since it was read")
+      expect outcome.stderr.contains(file_changed)
       expect bytes.size == 32
       expect List.filled_by(32, at => Int(bytes[at] != other[at])).sum() <= 1
     }
@@ -519,7 +602,7 @@ test "an update stops if its file is cut short" with scenarios {
       expect read_file_bytes("tag") == bytes_of("")
     } else {
       expect outcome.exit_code is 2 | 3 and outcome.stdout == ""
-      expect outcome.stderr.contains("it has changed since it was read")
+      expect outcome.stderr.contains(file_changed)
     }
   })
 }
@@ -543,9 +626,7 @@ test "a finished update is in the named file, even if a copy takes that name" wi
       }
     }
 
-    if outcome.exit_code != 0 {
-      expect outcome.stderr.contains("it has changed since it was read")
-    }
+    if outcome.exit_code != 0 { expect outcome.stderr.contains(file_changed) }
   })
 }
 
@@ -632,7 +713,7 @@ test "an update stops if the record that it trusted turns out not to have been s
       replay: "cache_dropped(lost_bytes, 4)",
       () => run_command("update tag --date 2027-01-10"),
     )
-    expect retry == refusal(2, "\"tag\": it has changed since it was read")
+    expect retry == refusal(2, "\"tag\": {file_changed}")
     expect state_in(run_command("decode tag").stdout) == "washes: 1, date: 2027-01-08"
   })
 }
@@ -645,72 +726,6 @@ test "an update whose output is lost says that it finished" with scenarios {
     expect process.stderr().starts_with("linentag: finished, but couldn't print the tag")
     expect run_command("decode tag").stdout.contains("washes: 2\n")
   })
-}
-
-// Loads
-
-const a_item: u64 = 0x4c49_4e45_4e30_303f
-
-const a_tag = tag_of(
-  a_item,
-  intact(sequence: 14, washes: 45, date: "2026-12-09"),
-  intact(sequence: 15, washes: 46, date: "2026-12-16"),
-)
-
-const b_tag = tag_of(
-  0x4c49_4e45_4e30_304f,
-  intact(sequence: 20, washes: 97, date: "2026-12-20"),
-  intact(sequence: 21, washes: 98, date: "2026-12-25"),
-)
-
-const c_tag = tag_of(
-  0x4c49_4e45_4e30_3053,
-  intact(sequence: 30, washes: 63, date: "2026-12-16"),
-  intact(sequence: 31, washes: 64, date: "2026-12-21"),
-)
-
-// This is a.tag with a damaged record B.
-const damaged_tag = tag_of(
-  a_item,
-  intact(sequence: 14, washes: 45, date: "2026-12-09"),
-  damaged(sequence: 15, washes: 46, date: "2026-12-16"),
-)
-
-// This is a.tag with both records damaged.
-const dead_tag = tag_of(
-  a_item,
-  damaged(sequence: 14, washes: 45, date: "2026-12-09"),
-  damaged(sequence: 15, washes: 46, date: "2026-12-16"),
-)
-
-// This has a.tag's identity, and more washes.
-const copy_tag = tag_of(
-  a_item,
-  intact(sequence: 30, washes: 63, date: "2026-12-16"),
-  intact(sequence: 31, washes: 64, date: "2026-12-21"),
-)
-
-const a_washed = "a.tag: washed, item 4C494E454E30303F, washes 47"
-const b_washed = "b.tag: washed, item 4C494E454E30304F, washes 99"
-
-// The machine starts with three items, which have had 46, 98 and 64 washes.
-fn with_load(scene: fn()) {
-  with_tool(["TZ=UTC"], () => {
-    write_file("a.tag", a_tag)
-    write_file("b.tag", b_tag)
-    write_file("c.tag", c_tag)
-    scene()
-  })
-}
-
-fn wash(arguments: Str) -> CommandResult { run_command("wash {arguments} --date 2027-01-06") }
-
-fn lines_of(lines: [Str]) -> Text { lines.join("\n") + "\n" }
-
-fn washes_in(name: Str) -> Int {
-  image = tag.parse(read_file_bytes(name) else panic("the file is gone"))
-  current = tag.trusted(image) else panic("neither record is intact")
-  current.record.washes
 }
 
 test "a load updates each file in order, and prints a total" with scenarios {
@@ -749,18 +764,8 @@ test "a load keeps the date that it began on" with scenarios {
 }
 
 test "a bad tag is named and left alone, and the load goes on" with scenarios {
-  (bytes, reason) = each(
-    (bytes_of(""), "not a linen tag image: it isn't 32 bytes long"),
-    (bytes_of(washed_hex + "00"), "not a linen tag image: it isn't 32 bytes long"),
-    (damaged_at([in_signature]), "not a version 1 linen tag image: it doesn't begin with 4C 01"),
-    (damaged_at([in_identity]), "the item's identity is damaged"),
-    (dead_tag, no_record),
-    (
-      new_tag(1, washes: 65_535, date: "2179-06-06"),
-      "the wash count is already 65535, the most that a tag can hold",
-    ),
-  )
-
+  full = new_tag(1, washes: 65_535, date: "2179-06-06")
+  (bytes, reason) = each(malformed_files() + [(dead_tag, no_record), (full, count_is_full)])
   with_load(() => {
     write_file("bad", bytes)
     expect wash("bad missing a.tag") == CommandResult {
@@ -771,7 +776,7 @@ test "a bad tag is named and left alone, and the load goes on" with scenarios {
         a_washed,
         "total: 1 washed, 0 already washed, 0 repeated, 2 failed, 0 interrupted",
       ]),
-      stderr: "linentag: bad: {reason}\nlinentag: missing: no such file or folder\n",
+      stderr: "linentag: bad: {reason}\nlinentag: missing: {no_such_file}\n",
     }
 
     expect read_file_bytes("bad") == bytes and read_file_bytes("missing") is none
@@ -819,7 +824,7 @@ test "a load goes on if its output is lost" with scenarios {
     process = scenarios.start_command("wash {first} a.tag b.tag --date 2027-01-06")
     process.close_output()
     expect process.wait_for_exit(1m) == exit_code
-    expect process.stderr().count("linentag: finished the load, but couldn't print all of it") == 1
+    expect process.stderr().count("linentag: {load_output_lost}") == 1
     expect ["a.tag", "b.tag"].map(washes_in) == [47, 99]
   })
 }
@@ -862,7 +867,7 @@ test "only the first of an item's files that doesn't fail is washed" with scenar
       ]),
       stderr: lines_of([
         "linentag: dead.tag: {no_record}",
-        "linentag: missing.tag: no such file or folder",
+        "linentag: missing.tag: {no_such_file}",
         "linentag: warning: damaged.tag: record B is damaged, so the count may be short",
         "linentag: dead.tag: {no_record}",
       ]),
@@ -1128,7 +1133,7 @@ test "--limit marks the items to retire, and their washes are still recorded" wi
     }
 
     write_file("new.tag", new_tag(1, washes: 65_535, date: "2027-01-06"))
-    full = "linentag: new.tag: the wash count is already 65535, the most that a tag can hold"
+    full = "linentag: new.tag: {count_is_full}"
     expect wash("new.tag a.tag new.tag --limit 48") == CommandResult {
       exit_code: 1,
       stdout: lines_of([
@@ -1251,8 +1256,6 @@ test "--limit takes 1 to 65,535" with scenarios {
   })
 }
 
-// Quiet loads
-
 test "a quiet load lists the items to retire, whether washed or already washed" with scenarios {
   with_load(() => {
     expect wash("c.tag a.tag b.tag c.tag --limit 65 --quiet") == CommandResult {
@@ -1274,7 +1277,7 @@ test "a quiet load lists the items to retire, whether washed or already washed" 
         "b.tag: already washed, item 4C494E454E30304F, washes 99, retire",
         "total: 0 washed, 2 already washed, 1 repeated, 1 failed, 0 interrupted, 1 to retire",
       ]),
-      stderr: "linentag: missing.tag: no such file or folder\n",
+      stderr: "linentag: missing.tag: {no_such_file}\n",
     }
   })
 }
@@ -1294,7 +1297,7 @@ test "a quiet load lists each file that failed, and gives its reason" with scena
       ]),
       stderr: lines_of([
         "linentag: dead.tag: {no_record}",
-        "linentag: short.tag: not a linen tag image: it isn't 32 bytes long",
+        "linentag: short.tag: {wrong_size}",
         "linentag: dead.tag: {no_record}",
       ]),
     }
@@ -1385,7 +1388,7 @@ test "a quiet load says so if its total is lost" with scenarios {
     process = scenarios.start_command("wash a.tag --date 2027-01-06 --quiet")
     process.close_output()
     expect process.wait_for_exit(1m) == 4
-    expect process.stderr().starts_with("linentag: finished the load, but couldn't print all of it")
+    expect process.stderr().starts_with("linentag: {load_output_lost}")
     expect washes_in("a.tag") == 47
   })
 }
@@ -1433,7 +1436,7 @@ test "only wash takes --quiet, and it still reports a bad argument" with scenari
     ("decode a.tag", "--quiet"),
     (create_new, "--quiet"),
     ("wash a.tag --limit 0", "--limit"),
-    ("wash a.tag --date 1999-12-31", "a tag can only hold a date from"),
+    ("wash a.tag --date 1999-12-31", date_out_of_range),
   )
 
   with_load(() => {
