@@ -1,8 +1,8 @@
-// These tests run the real main on a simulated machine.
+// What the tests in end_to_end/ share. They run the real main on a simulated machine.
 import sim
 import tasks
 import server/scenarios {
-  CommandResult, check_all_or_nothing, check_concurrent, read_file_bytes, run_command, write_file,
+  CommandResult, check_concurrent, read_file_bytes, run_command, write_file,
 }
 import ./samples {
   Contents, bytes_of, created_hex, damaged, day_of, example_item, intact, new_tag, tag_of,
@@ -13,7 +13,7 @@ import ./update
 // Running commands
 
 // The machine starts with FORMAT.md's example in the file `tag`. It has had 1 wash, on 2027-01-08.
-fn with_tool(settings: [Str] = [], scene: fn()) {
+pub fn with_tool(settings: [Str] = [], scene: fn()) {
   scenarios.run(
     main,
     autostart: false,
@@ -24,7 +24,7 @@ fn with_tool(settings: [Str] = [], scene: fn()) {
 }
 
 // The machine also has a.tag, b.tag and c.tag, whose items have had 46, 98 and 64 washes.
-fn with_load(scene: fn()) {
+pub fn with_load(scene: fn()) {
   with_tool(["TZ=UTC"], () => {
     write_file("a.tag", a_tag)
     write_file("b.tag", b_tag)
@@ -33,15 +33,15 @@ fn with_load(scene: fn()) {
   })
 }
 
-const create_new = "create new --item E004015012345678 --date 2027-01-06"
+pub const create_new = "create new --item E004015012345678 --date 2027-01-06"
 
-fn wash(arguments: Str) -> CommandResult { run_command("wash {arguments} --date 2027-01-06") }
+pub fn wash(arguments: Str) -> CommandResult { run_command("wash {arguments} --date 2027-01-06") }
 
-fn write_tag(name: Str, item: u64, a: Contents, b: Contents) {
+pub fn write_tag(name: Str, item: u64, a: Contents, b: Contents) {
   write_file(name, tag_of(item, a, b))
 }
 
-fn washes_in(name: Str) -> Int {
+pub fn washes_in(name: Str) -> Int {
   image = tag.parse(read_file_bytes(name) else panic("the file is gone"))
   current = tag.trusted(image) else panic("neither record is intact")
   current.record.washes
@@ -49,62 +49,62 @@ fn washes_in(name: Str) -> Int {
 
 // Tags
 
-const a_item: u64 = 0x4c49_4e45_4e30_303f
+pub const a_item: u64 = 0x4c49_4e45_4e30_303f
 
-const a_tag = tag_of(
+pub const a_tag = tag_of(
   a_item,
   intact(sequence: 14, washes: 45, date: "2026-12-09"),
   intact(sequence: 15, washes: 46, date: "2026-12-16"),
 )
 
-const b_tag = tag_of(
+pub const b_tag = tag_of(
   0x4c49_4e45_4e30_304f,
   intact(sequence: 20, washes: 97, date: "2026-12-20"),
   intact(sequence: 21, washes: 98, date: "2026-12-25"),
 )
 
-const c_tag = tag_of(
+pub const c_tag = tag_of(
   0x4c49_4e45_4e30_3053,
   intact(sequence: 30, washes: 63, date: "2026-12-16"),
   intact(sequence: 31, washes: 64, date: "2026-12-21"),
 )
 
 // This is a.tag with a damaged record B.
-const damaged_tag = tag_of(
+pub const damaged_tag = tag_of(
   a_item,
   intact(sequence: 14, washes: 45, date: "2026-12-09"),
   damaged(sequence: 15, washes: 46, date: "2026-12-16"),
 )
 
 // This is a.tag with both records damaged.
-const dead_tag = tag_of(
+pub const dead_tag = tag_of(
   a_item,
   damaged(sequence: 14, washes: 45, date: "2026-12-09"),
   damaged(sequence: 15, washes: 46, date: "2026-12-16"),
 )
 
 // This has a.tag's identity, and more washes.
-const copy_tag = tag_of(
+pub const copy_tag = tag_of(
   a_item,
   intact(sequence: 30, washes: 63, date: "2026-12-16"),
   intact(sequence: 31, washes: 64, date: "2026-12-21"),
 )
 
 // An offset in each part of an image.
-const in_signature = 1
-const in_identity = 5
-const in_record_a = 16
-const in_record_b = 25
+pub const in_signature = 1
+pub const in_identity = 5
+pub const in_record_a = 16
+pub const in_record_b = 25
 
 // Returns FORMAT.md's example with one bit flipped at each offset.
-fn damaged_at(offsets: [Int]) -> List<u8> {
+pub fn damaged_at(offsets: [Int]) -> List<u8> {
   var bytes = bytes_of(washed_hex)
   for at in offsets { bytes[at] ^= 1 }
   bytes
 }
 
 // Returns the contents of files that every command refuses, each with its reason.
-fn malformed_files() -> List<(List<u8>, Text)> {
+pub fn malformed_files() -> List<(List<u8>, Text)> {
   [
     (bytes_of(""), wrong_size),
     (bytes_of(washed_hex + "00"), wrong_size),
@@ -116,99 +116,56 @@ fn malformed_files() -> List<(List<u8>, Text)> {
 // Standard output
 
 // The reports of FORMAT.md's example, before and after its wash.
-const created_text = "item: E004015012345678\nwashes: 0\ndate: 2027-01-06\n"
+pub const created_text = "item: E004015012345678\nwashes: 0\ndate: 2027-01-06\n"
   + "record A: trusted, sequence 0\nrecord B: blank or unfinished\n"
 
-const washed_text = "item: E004015012345678\nwashes: 1\ndate: 2027-01-08\n"
+pub const washed_text = "item: E004015012345678\nwashes: 1\ndate: 2027-01-08\n"
   + "record A: spare, sequence 0\nrecord B: trusted, sequence 1\n"
 
 // A load's lines for the next wash of a.tag and of b.tag.
-const a_washed = "a.tag: washed, item 4C494E454E30303F, washes 47"
-const b_washed = "b.tag: washed, item 4C494E454E30304F, washes 99"
+pub const a_washed = "a.tag: washed, item 4C494E454E30303F, washes 47"
+pub const b_washed = "b.tag: washed, item 4C494E454E30304F, washes 99"
 
-fn lines_of(lines: [Str]) -> Text { lines.join("\n") + "\n" }
+pub fn lines_of(lines: [Str]) -> Text { lines.join("\n") + "\n" }
 
 // Returns a report's count and date, on one line.
-fn state_in(output: Str) -> Text {
+pub fn state_in(output: Str) -> Text {
   output.lines().filter(line => line.starts_with("washes") or line.starts_with("date")).join(", ")
 }
 
 // Standard error
 
 // These are typed out, and not taken from the program, so that a change to its words fails a test.
-const wrong_size = "not a linen tag image: it isn't 32 bytes long"
-const wrong_signature = "not a version 1 linen tag image: it doesn't begin with 4C 01"
-const damaged_identity = "the item's identity is damaged"
-const no_record = "neither wash record is intact, so the wash count is unknown"
-const count_is_full = "the wash count is already 65535, the most that a tag can hold"
-const date_out_of_range = "a tag can only hold a date from 2000-01-01 to 2179-06-06"
-const no_such_file = "no such file or folder"
-const file_changed = "it has changed since it was read"
-const name_is_taken = "it already exists"
-const load_output_lost = "finished the load, but couldn't print all of it"
+pub const wrong_size = "not a linen tag image: it isn't 32 bytes long"
+pub const wrong_signature = "not a version 1 linen tag image: it doesn't begin with 4C 01"
+pub const damaged_identity = "the item's identity is damaged"
+pub const no_record = "neither wash record is intact, so the wash count is unknown"
+pub const count_is_full = "the wash count is already 65535, the most that a tag can hold"
+pub const date_out_of_range = "a tag can only hold a date from 2000-01-01 to 2179-06-06"
+pub const no_such_file = "no such file or folder"
+pub const file_changed = "it has changed since it was read"
+pub const name_is_taken = "it already exists"
+pub const load_output_lost = "finished the load, but couldn't print all of it"
 
-fn refusal(exit_code: Int, reason: Str) -> CommandResult {
+pub fn refusal(exit_code: Int, reason: Str) -> CommandResult {
   CommandResult { exit_code, stderr: "linentag: {reason}\n" }
 }
 
-fn record_warning(state: Str) -> Text {
+pub fn record_warning(state: Str) -> Text {
   "linentag: warning: record {state}, so the count may be short\n"
 }
 
-const b_is_damaged = record_warning("B is damaged")
+pub const b_is_damaged = record_warning("B is damaged")
 
-fn date_warning(date: Str, last_date: Str) -> Text {
+pub fn date_warning(date: Str, last_date: Str) -> Text {
   "linentag: warning: {date} is before the tag's last date, {last_date}\n"
 }
 
-fn wait_notice(name: Str) -> Text {
+pub fn wait_notice(name: Str) -> Text {
   "linentag: {name}: waiting for another program to finish with it\n"
 }
 
 // Tests
-
-test "create writes the image and shows it" with scenarios {
-  with_tool(() => {
-    expect run_command(create_new) == CommandResult { stdout: created_text }
-    expect read_file_bytes("new") == bytes_of(created_hex)
-    expect run_command("decode new") == CommandResult { stdout: created_text }
-  })
-}
-
-test "create never overwrites a file" with scenarios {
-  with_tool(() => {
-    expect run_command("create tag --item 0000000000000001")
-      == refusal(2, "\"tag\": {name_is_taken}")
-    expect read_file_bytes("tag") == bytes_of(washed_hex)
-  })
-}
-
-test "create refuses values that a tag can't hold" with scenarios {
-  with_tool(() => {
-    for item in ["1234", "E00401501234567", "E00401501234567G", "E00401501234567800"] {
-      expect run_command("create new --item {item}") == refusal(2, "--item has to be 16 hex digits")
-    }
-
-    for date in ["1999-12-31", "2179-06-07"] {
-      expect run_command("create new --item E004015012345678 --date {date}")
-        == refusal(2, date_out_of_range)
-    }
-
-    for option in ["--washes 65536", "--washes -1", "--date 2027-02-29"] {
-      expect run_command("create new --item E004015012345678 {option}").exit_code == 2
-    }
-
-    expect read_file_bytes("new") is none
-  })
-}
-
-test "an interrupted create leaves a whole image or no file" with scenarios {
-  with_tool(() => check_all_or_nothing(create_new, reads: ["decode new"]))
-}
-
-test "of two creates at once, only one gets the name" with scenarios {
-  with_tool(() => check_concurrent(create_new, "create new --item 0000000000000001"))
-}
 
 test "a create that waits long for another says so once, and goes on waiting" with scenarios {
   with_tool(() => {
@@ -230,160 +187,6 @@ test "a create that waits long for another says so once, and goes on waiting" wi
     }
 
     expect notices > 0
-  })
-}
-
-test "decode shows the newest record, or the other if that's damaged" with scenarios {
-  with_tool(() => {
-    expect run_command("decode tag") == CommandResult { stdout: washed_text }
-
-    write_file("tag", damaged_at([in_record_b]))
-    expect run_command("decode tag")
-      == CommandResult { stdout: created_text.replace("blank or unfinished", "damaged") }
-  })
-}
-
-test "decode says so if neither record is intact" with scenarios {
-  with_tool(() => {
-    write_file("tag", damaged_at([in_record_a, in_record_b]))
-    expect run_command("decode tag") == CommandResult {
-      ..refusal(1, no_record),
-      stdout: "item: E004015012345678\nrecord A: damaged\nrecord B: damaged\n",
-    }
-  })
-}
-
-test "decode says that neither record is intact even if its output is lost" with scenarios {
-  with_tool(() => {
-    write_file("tag", damaged_at([in_record_a, in_record_b]))
-    process = scenarios.start_command("decode tag")
-    process.close_output()
-    exit_code = process.wait_for_exit(1m)
-    expect process.stderr().trim() == "linentag: {no_record}"
-    expect exit_code == 1
-  })
-}
-
-test "a file that isn't a tag's image is refused" with scenarios {
-  with_tool(() => {
-    for (bytes, message) in malformed_files() {
-      write_file("tag", bytes)
-      expect run_command("decode tag") == refusal(1, message)
-      expect run_command("update tag") == refusal(1, message)
-      expect read_file_bytes("tag") == bytes
-    }
-
-    for command in ["update new", "decode new"] {
-      expect run_command(command) == refusal(2, "\"new\": {no_such_file}")
-    }
-  })
-}
-
-test "update records a wash and shows it" with scenarios {
-  with_tool(() => {
-    write_file("tag", bytes_of(created_hex))
-    expect run_command("update tag --date 2027-01-08") == CommandResult { stdout: washed_text }
-    expect read_file_bytes("tag") == bytes_of(washed_hex)
-  })
-}
-
-test "without --date, the date is today's in local time" with scenarios {
-  // The machine's clock starts just after 09:00 UTC on 2027-03-01.
-  (time_zone, later, today) = each(
-    ("UTC", 0h, "2027-03-01"),
-    ("BBB+12", 0h, "2027-02-28"),
-    ("AAA-14", 55m, "2027-03-01"),  // Just before midnight.
-    ("AAA-14", 1h, "2027-03-02"),
-    ("CET-1CEST,M3.5.0,M10.5.0/3", 24h * 30 + 13h, "2027-04-01"),  // In winter it'd be 23:00.
-  )
-
-  with_tool(["TZ={time_zone}"], () => {
-    scenarios.move_clock(later)
-    for command in ["update tag", "decode tag"] {
-      expect run_command(command) == CommandResult {
-        stdout: "item: E004015012345678\nwashes: 2\ndate: {today}\n"
-          + "record A: trusted, sequence 2\nrecord B: spare, sequence 1\n",
-      }
-    }
-
-    expect run_command("create new --item E004015012345678")
-      == CommandResult { stdout: created_text.replace("2027-01-06", today) }
-  })
-}
-
-test "an update records nothing if it can't tell today's date, until it's given one"
-    with scenarios {
-  (time_zone, later, message) = each(
-    ("No/Where", 0h, "TZ is No/Where"),
-    ("UTC", 24h * -365 * 30, date_out_of_range),  // The clock has been reset.
-  )
-
-  with_tool(["TZ={time_zone}"], () => {
-    scenarios.move_clock(later)
-    write_file("tag", bytes_of(created_hex))
-    outcome = run_command("update tag")
-    expect outcome.exit_code == 2 and outcome.stdout == ""
-    expect outcome.stderr.starts_with("linentag: {message}")
-    expect read_file_bytes("tag") == bytes_of(created_hex)
-
-    expect run_command("update tag --date 2027-01-08") == CommandResult { stdout: washed_text }
-  })
-}
-
-test "update warns of a damaged record, and writes over it" with scenarios {
-  with_tool(() => {
-    write_file("tag", damaged_at([in_record_b]))
-    expect run_command("update tag --date 2027-01-08")
-      == CommandResult { stdout: washed_text, stderr: b_is_damaged }
-    expect read_file_bytes("tag") == bytes_of(washed_hex)
-  })
-}
-
-test "a damaged record is only warned of until it has been replaced" with scenarios {
-  with_tool(() => {
-    write_tag(
-      "tag",
-      a_item,
-      intact(sequence: 40, washes: 42, date: "2026-12-01"),
-      damaged(sequence: 41, washes: 43, date: "2026-12-04"),
-    )
-    expect run_command("update tag --date 2027-01-06") == CommandResult {
-      stdout: "item: 4C494E454E30303F\nwashes: 43\ndate: 2027-01-06\n"
-        + "record A: spare, sequence 40\nrecord B: trusted, sequence 41\n",
-      stderr: b_is_damaged,
-    }
-
-    expect run_command("update tag --date 2027-01-06") == CommandResult {
-      stdout: "item: 4C494E454E30303F\nwashes: 44\ndate: 2027-01-06\n"
-        + "record A: trusted, sequence 42\nrecord B: spare, sequence 41\n",
-    }
-  })
-}
-
-test "a failing tag that loses every wash gets a warning each time" with scenarios {
-  with_tool(() => {
-    write_file("tag", new_tag(1, washes: 40, date: "2027-01-06"))
-    for wash in 0..30 {
-      outcome = run_command("update tag --date 2027-01-06")
-      expect outcome.exit_code == 0 and state_in(outcome.stdout) == "washes: 41, date: 2027-01-06"
-      expect outcome.stderr == if wash == 0 { "" } else { b_is_damaged }
-
-      var bytes = read_file_bytes("tag") else panic("the file is gone")
-      bytes[in_record_b] ^= 1
-      write_file("tag", bytes)
-    }
-  })
-}
-
-test "the update after an interrupted one warns of its unfinished record" with scenarios {
-  with_tool(() => {
-    machine = scenarios.main_host()
-    machine.set_disk_fault(:error_after(5))
-    expect run_command("update tag --date 2027-01-09").exit_code == 3
-    machine.set_disk_fault(:ok)
-
-    retry = run_command("update tag --date 2027-01-09")
-    expect retry.exit_code == 0 and retry.stderr == record_warning("A is blank or unfinished")
   })
 }
 
@@ -415,104 +218,6 @@ test "an update says once that it's waiting, after 10 seconds, and goes on waiti
     outcome = waited else panic("the update ended too soon")
     expect outcome.exit_code == 0 and state_in(outcome.stdout) == "washes: 3, date: 2027-01-09"
     expect outcome.stderr == if held_for < 10s { "" } else { wait_notice("./tag") }
-  })
-}
-
-test "a mistyped year is warned of at the next wash, and only then" with scenarios {
-  with_tool(() => {
-    expect run_command("create new --item E004015012345678 --washes 40 --date 2027-01-06")
-      == CommandResult { stdout: created_text.replace("washes: 0", "washes: 40") }
-
-    expect run_command("update new --date 2127-01-08") == CommandResult {
-      stdout: "item: E004015012345678\nwashes: 41\ndate: 2127-01-08\n"
-        + "record A: spare, sequence 0\nrecord B: trusted, sequence 1\n",
-    }
-
-    expect run_command("update new --date 2027-01-09") == CommandResult {
-      stdout: "item: E004015012345678\nwashes: 42\ndate: 2027-01-09\n"
-        + "record A: trusted, sequence 2\nrecord B: spare, sequence 1\n",
-      stderr: "linentag: warning: 2027-01-09 is before the tag's last date, 2127-01-08\n",
-    }
-
-    expect run_command("update new --date 2027-01-09").stderr == ""
-  })
-}
-
-test "today's date is warned of too, if it's before the tag's last" with scenarios {
-  with_tool(["TZ=UTC"], () => {
-    expect run_command("update tag --date 2027-03-02").stderr == ""
-    outcome = run_command("update tag")
-    expect outcome.exit_code == 0 and outcome.stderr == date_warning("2027-03-01", "2027-03-02")
-  })
-}
-
-test "the record's warning comes before the date's" with scenarios {
-  with_tool(() => {
-    write_tag(
-      "tag",
-      a_item,
-      damaged(sequence: 8, washes: 61, date: "2026-12-06"),
-      intact(sequence: 7, washes: 60, date: "2026-12-01"),
-    )
-    expect run_command("update tag --date 2026-01-06") == CommandResult {
-      stdout: "item: 4C494E454E30303F\nwashes: 61\ndate: 2026-01-06\n"
-        + "record A: trusted, sequence 8\nrecord B: spare, sequence 7\n",
-      stderr: record_warning("A is damaged") + date_warning("2026-01-06", "2026-12-01"),
-    }
-  })
-}
-
-test "an interrupted update has given its warnings, ahead of its error" with scenarios {
-  good_syncs = each(0..=10)
-  with_tool(() => {
-    write_file("tag", damaged_at([in_record_b]))
-    scenarios.main_host().set_disk_fault(:error_after(good_syncs))
-    outcome = run_command("update tag --date 2027-01-05")
-    expect outcome.exit_code == if good_syncs == 0 { 2 } else { 3 }
-    expect outcome.stderr.starts_with(
-      b_is_damaged + date_warning("2027-01-05", "2027-01-06") + "linentag: \"tag\": "
-    )
-  })
-}
-
-test "a refused update changes nothing and gives no warning" with scenarios {
-  dead = tag_of(
-    a_item,
-    damaged(sequence: 8, washes: 61, date: "2026-12-06"),
-    damaged(sequence: 7, washes: 60, date: "2026-12-01"),
-  )
-
-  var wrong_identity = tag_of(
-    a_item,
-    intact(sequence: 8, washes: 61, date: "2026-12-06"),
-    intact(sequence: 7, washes: 60, date: "2026-12-01"),
-  )
-  wrong_identity[9] ^= 0x40
-  var full_and_damaged = new_tag(1, washes: 65_535, date: "2027-01-06")
-  full_and_damaged[23] = 0
-
-  with_tool(() => {
-    for (bytes, reason) in [
-      (dead, no_record),
-      (damaged_at([in_record_a, in_record_b]), no_record),
-      (wrong_identity, damaged_identity),
-      (new_tag(1, washes: 65_535, date: "2000-01-01"), count_is_full),
-      (full_and_damaged, count_is_full),
-    ] {
-      write_file("tag", bytes)
-
-      // The first date is early enough for a warning, and the last command takes today's.
-      for option in [" --date 2026-01-06", " --date 2027-01-06", ""] {
-        expect run_command("update tag{option}") == refusal(1, reason)
-        expect read_file_bytes("tag") == bytes
-      }
-    }
-
-    for bytes in [bytes_of(washed_hex), damaged_at([in_record_b])] {
-      write_file("tag", bytes)
-      expect run_command("update tag --date 1999-12-31") == refusal(2, date_out_of_range)
-      expect read_file_bytes("tag") == bytes
-    }
   })
 }
 
@@ -715,16 +420,6 @@ test "an update stops if the record that it trusted turns out not to have been s
     )
     expect retry == refusal(2, "\"tag\": {file_changed}")
     expect state_in(run_command("decode tag").stdout) == "washes: 1, date: 2027-01-08"
-  })
-}
-
-test "an update whose output is lost says that it finished" with scenarios {
-  with_tool(() => {
-    process = scenarios.start_command("update tag --date 2027-01-09")
-    process.close_output()
-    expect process.wait_for_exit(1m) == 4
-    expect process.stderr().starts_with("linentag: finished, but couldn't print the tag")
-    expect run_command("decode tag").stdout.contains("washes: 2\n")
   })
 }
 
