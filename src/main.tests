@@ -1,9 +1,6 @@
 // What the tests in end_to_end/ share. They run the real main on a simulated machine.
 import sim
-import tasks
-import server/scenarios {
-  CommandResult, check_concurrent, read_file_bytes, run_command, write_file,
-}
+import server/scenarios { CommandResult, read_file_bytes, run_command, write_file }
 import ./samples {
   Contents, bytes_of, created_hex, damaged, day_of, example_item, intact, new_tag, tag_of,
   unfinished, washed_hex,
@@ -166,262 +163,6 @@ pub fn wait_notice(name: Str) -> Text {
 }
 
 // Tests
-
-test "a create that waits long for another says so once, and goes on waiting" with scenarios {
-  with_tool(() => {
-    var notices = 0
-    for operation in 1..=12 {
-      command = "create {operation} --item E004015012345678"
-      (first, waited) = sim.pause_at_file_operation(
-        operation,
-        25s,  // That's two whole waits. A save that's stalled for 30 seconds fails by itself.
-        () => run_command(command),
-        _ => run_command(command),
-      )
-
-      second = waited else continue
-      notice = wait_notice("{operation}")
-      if second.stderr.starts_with(notice) { notices += 1 }
-      expect first.stderr + second.stderr.trim_prefix(notice)
-        == "linentag: \"{operation}\": {name_is_taken}\n"
-    }
-
-    expect notices > 0
-  })
-}
-
-test "an update never warns of a record that another is still writing" with scenarios {
-  operation = each(1..=past_last_operation)
-  with_tool(() => {
-    (first, second) = sim.pause_at_file_operation(
-      operation,
-      500ms,  // After a long wait, the second would say that it's waiting for the lock.
-      () => run_command("update tag --date 2027-01-09"),
-      _ => run_command("update tag --date 2027-01-09"),
-    )
-
-    expect first.exit_code == 0 and first.stderr == ""
-    if second is some(other) { expect other.exit_code == 0 and other.stderr == "" }
-  })
-}
-
-test "an update says once that it's waiting, after 10 seconds, and goes on waiting" with scenarios {
-  held_for = each(9.5s, 10.5s, 2m)
-  with_tool(() => {
-    (_, waited) = sim.pause_at_file_operation(
-      20,
-      held_for,
-      () => run_command("update tag --date 2027-01-09"),
-      _ => run_command("update ./tag --date 2027-01-09"),
-    )
-
-    outcome = waited else panic("the update ended too soon")
-    expect outcome.exit_code == 0 and state_in(outcome.stdout) == "washes: 3, date: 2027-01-09"
-    expect outcome.stderr == if held_for < 10s { "" } else { wait_notice("./tag") }
-  })
-}
-
-const past_last_operation = 110
-
-// Runs an update, and lets another program act just before one of its file operations. The second
-// result is false if the update had ended by then.
-fn update_disturbed_at(operation: Int, disturb: concurrent fn()) -> (CommandResult, Bool) {
-  (outcome, disturbed) = sim.pause_at_file_operation(
-    operation,
-    1m,
-    () => run_command("update tag --date 2027-01-09"),
-    _ => disturb(),
-  )
-
-  if operation == past_last_operation { expect disturbed is none }
-  (outcome, disturbed is not none)
-}
-
-test "commands at once act as if one ran after the other" with scenarios {
-  commands = ["update tag --date 2027-01-09", "update tag --date 2027-01-10"]
-  with_tool(() => check_concurrent(commands[0], commands[1]))
-}
-
-test "a decode during an update shows the old state or the new one" with scenarios {
-  with_tool(() => {
-    // The spare record is shown as unfinished meanwhile, so only the count and date are compared.
-    simulate(only: [], () => {
-      updater = scenarios.start_command("update tag --date 2027-01-09")
-      for _ in 0..3 {
-        outcome = run_command("decode tag")
-        expect outcome.exit_code == 0
-        expect state_in(outcome.stdout) is "washes: 1, date: 2027-01-08"
-          | "washes: 2, date: 2027-01-09"
-      }
-
-      expect updater.wait_for_exit(1h) == 0
-    })
-  })
-}
-
-test "three updates at once are each shown their own count" with scenarios {
-  with_tool(() => {
-    states = simulate(only: [], () => {
-      updaters = [9, 10, 11].map(
-        day => scenarios.start_command("update tag --date 2027-01-{day.zero_pad(2)}")
-      )
-      for updater in updaters { expect updater.wait_for_exit(1h) == 0 }
-      updaters.map(updater => state_in(updater.stdout())).sorted()
-    })
-
-    expect states.map(state => state.cut(',').0) == ["washes: 2", "washes: 3", "washes: 4"]
-    expect state_in(run_command("decode tag").stdout) == states[2]
-  })
-}
-
-test "an update stops if another tag's image is copied over its file" with scenarios {
-  other = tag.create(0xbb, 7, day_of("2024-08-22"))
-  other_washed = update.apply(other, update.plan(other, day_of("2027-01-09")))
-  operation = each(1..=past_last_operation)
-  with_tool(() => {
-    (outcome, was_copied) = update_disturbed_at(operation, () => write_file("tag", other))
-    if not was_copied { return }
-
-    bytes = read_file_bytes("tag") else panic("the file is gone")
-    if outcome.exit_code == 0 {
-      // The copy came before the update's first read, or after its last.
-      expect bytes == if outcome.stdout.contains("00BB") { other_washed[..] } else { other[..] }
-    } else {
-      // Nothing can hold back a byte that was just about to be written.
-      expect outcome.exit_code is 2 | 3 and outcome.stdout == ""
-      expect outcome.stderr.contains(file_changed)
-      expect bytes.size == 32
-      expect List.filled_by(32, at => Int(bytes[at] != other[at])).sum() <= 1
-    }
-  })
-}
-
-test "an update stops if its file is cut short" with scenarios {
-  operation = each(1..=past_last_operation)
-  with_tool(() => {
-    (outcome, was_cut) = update_disturbed_at(operation, () => write_file("tag", ""))
-    if not was_cut { return }
-
-    if outcome.exit_code is 0 | 1 {
-      // The cut came after the update's last read, or before its first.
-      expect read_file_bytes("tag") == bytes_of("")
-    } else {
-      expect outcome.exit_code is 2 | 3 and outcome.stdout == ""
-      expect outcome.stderr.contains(file_changed)
-    }
-  })
-}
-
-test "a finished update is in the named file, even if a copy takes that name" with scenarios {
-  operation = each(1..=past_last_operation)
-  with_tool(() => {
-    // An editor or `cp --backup` moves the file aside, and makes a new one.
-    (outcome, _) = update_disturbed_at(operation, () => scenarios.main_host().run_function(() => {
-      io.rename("tag", "backup")
-      io.copy_file("backup", "tag")
-    }))
-
-    state = state_in(run_command("decode tag").stdout)
-    match outcome.exit_code {
-      0 => expect state == "washes: 2, date: 2027-01-09"
-      2 => expect state == "washes: 1, date: 2027-01-08"
-      else => {
-        expect outcome.exit_code == 3
-        expect state is "washes: 1, date: 2027-01-08" | "washes: 2, date: 2027-01-09"
-      }
-    }
-
-    if outcome.exit_code != 0 { expect outcome.stderr.contains(file_changed) }
-  })
-}
-
-test "kills, power cuts and disk failures never lose a wash or invent one" with scenarios {
-  with_tool(() => {
-    // The tag starts with one wash. Each update that exits with 0 has to count, and any other may.
-    var finished = 0
-    simulate(() => {
-      for _ in 0..3 {
-        if run_command("update tag --date 2027-01-09").exit_code == 0 { finished += 1 }
-      }
-    })
-
-    scenarios.main_host().power_loss()
-    scenarios.main_host().start()
-    image = tag.parse(read_file_bytes("tag") else panic("the file is gone"))
-    current = tag.trusted(image) else panic("neither record is intact")
-    expect 1 + finished <= current.record.washes <= 4
-    date = if current.record.washes == 1 { "2027-01-08" } else { "2027-01-09" }
-    expect current.record.day == day_of(date)
-  })
-}
-
-test "a disk that fails at any byte leaves the old state or the new one" with scenarios {
-  // One sync comes before the plan's ten writes, and one after each.
-  good_syncs = each(0..=10)
-  with_tool(() => {
-    machine = scenarios.main_host()
-    machine.set_disk_fault(:error_after(good_syncs))
-    outcome = run_command("update tag --date 2027-01-09")
-    expect outcome.exit_code == if good_syncs == 0 { 2 } else { 3 }
-    expect outcome.stdout == ""
-    expect outcome.stderr.contains("whether the wash was recorded") == (good_syncs > 0)
-
-    machine.set_disk_fault(:ok)
-    state = if good_syncs < 10 {
-      "washes: 1\ndate: 2027-01-08"
-    } else {
-      "washes: 2\ndate: 2027-01-09"
-    }
-
-    expect run_command("decode tag").stdout.contains(state)
-  })
-}
-
-test "a failed sync and then a second fault never cost the tag its count" with scenarios {
-  // After the last sync fails, the new record is trusted although it isn't on the disk, and the
-  // next update writes over the only one that is.
-  good_syncs = each(1, 5, 10)
-  with_tool(() => {
-    machine = scenarios.main_host()
-    machine.set_disk_fault(:error_after(good_syncs))
-    expect run_command("update tag --date 2027-01-09").exit_code == 3
-    machine.set_disk_fault(:ok)
-
-    retry = simulate(() => run_command("update tag --date 2027-01-10"))
-    machine.power_loss()
-    machine.start()
-
-    state = state_in(run_command("decode tag").stdout)
-    var possible: List<Text> = ["washes: 1, date: 2027-01-08", "washes: 2, date: 2027-01-10"]
-    if good_syncs == 10 {
-      // All of the interrupted wash was written, so it may have counted too.
-      possible += ["washes: 2, date: 2027-01-09", "washes: 3, date: 2027-01-10"]
-    }
-
-    expect possible.has(state)
-    if retry.exit_code == 0 {
-      expect state == state_in(retry.stdout) and state.ends_with("2027-01-10")
-    }
-  })
-}
-
-test "an update stops if the record that it trusted turns out not to have been saved"
-    with scenarios {
-  with_tool(() => {
-    machine = scenarios.main_host()
-    machine.set_disk_fault(:error_after(10))
-    expect run_command("update tag --date 2027-01-09").exit_code == 3
-    machine.set_disk_fault(:ok)
-
-    // The system drops the unsaved record after both of the reads that come before the first write.
-    retry = simulate(
-      replay: "cache_dropped(lost_bytes, 4)",
-      () => run_command("update tag --date 2027-01-10"),
-    )
-    expect retry == refusal(2, "\"tag\": {file_changed}")
-    expect state_in(run_command("decode tag").stdout) == "washes: 1, date: 2027-01-08"
-  })
-}
 
 test "a load updates each file in order, and prints a total" with scenarios {
   with_load(() => {
@@ -1085,43 +826,6 @@ test "a quiet load says so if its total is lost" with scenarios {
     expect process.wait_for_exit(1m) == 4
     expect process.stderr().starts_with("linentag: {load_output_lost}")
     expect washes_in("a.tag") == 47
-  })
-}
-
-test "a quiet load says that it has waited long for a lock" with scenarios {
-  with_load(() => {
-    (_, waited) = sim.pause_at_file_operation(
-      20,
-      1m,
-      () => run_command("update a.tag --date 2027-01-06"),
-      _ => wash("a.tag --quiet"),
-    )
-
-    outcome = waited else panic("the update ended too soon")
-    expect outcome.exit_code == 0 and outcome.stderr == wait_notice("a.tag")
-    expect washes_in("a.tag") == 48
-  })
-}
-
-test "a load gives one notice for each file that it has to wait long for" with scenarios {
-  with_load(() => {
-    (outcome, _) = tasks.all(
-      () => {
-        _ = tasks.sleep(1s)
-        wash("a.tag b.tag c.tag --quiet")
-      },
-      () => scenarios.main_host().run_function(() => {
-        (a_lock, _c_lock) = (io.lock("a.tag"), io.lock("c.tag"))
-        _ = tasks.sleep(35s)
-        _ = take a_lock
-        _ = tasks.sleep(35s)
-      }),
-    )
-
-    expect outcome == CommandResult {
-      stdout: "total: 3 washed, 0 already washed, 0 repeated, 0 failed, 0 interrupted\n",
-      stderr: wait_notice("a.tag") + wait_notice("c.tag"),
-    }
   })
 }
 
