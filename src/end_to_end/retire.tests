@@ -1,8 +1,8 @@
 // A load with --limit, which marks worn-out items to retire.
 import server/scenarios { CommandResult, read_file_bytes, run_command, write_file }
 import /src/main {
-  a_washed, b_washed, copy_tag, count_is_full, lines_of, wash, washes_in, with_load, with_tool,
-  write_tag,
+  a_washed, b_washed, copy_tag, count_is_full, date_out_of_range, lines_of, no_such_file, refusal,
+  wash, washes_in, with_load, with_tool, write_tag,
 }
 import /src/samples { day_of, intact, new_tag, tag_of }
 import /src/tag
@@ -116,6 +116,56 @@ test "a worn-out repeat of an interrupted file is marked to retire" with scenari
       "a.tag: repeat of a.tag, washes 46, retire",
       "total: 0 washed, 0 already washed, 2 repeated, 0 failed, 1 interrupted, 1 to retire",
     ])
+  })
+}
+
+test "a full tag fails unmarked, and is marked once it's a repeat" with scenarios {
+  with_tool(() => {
+    write_tag(
+      "a.tag",
+      0x4c49_4e45_4e30_3002,
+      intact(sequence: 14, washes: 45, date: "2026-12-09"),
+      intact(sequence: 15, washes: 46, date: "2026-12-16"),
+    )
+
+    expect run_command("create full.tag --item 4c494e454e303002 --washes 65535 --date 2179-06-06")
+      == CommandResult {
+        stdout: "item: 4C494E454E303002\nwashes: 65535\ndate: 2179-06-06\n"
+          + "record A: trusted, sequence 0\nrecord B: blank or unfinished\n",
+      }
+
+    expect run_command("update full.tag --date 2027-01-06") == refusal(1, count_is_full)
+    expect wash("full.tag a.tag full.tag --limit 150") == CommandResult {
+      ..refusal(1, "full.tag: {count_is_full}"),
+      stdout: lines_of([
+        "full.tag: failed",
+        "a.tag: washed, item 4C494E454E303002, washes 47",
+        "full.tag: repeat of a.tag, washes 65535, retire",
+        "total: 1 washed, 0 already washed, 1 repeated, 1 failed, 0 interrupted, 1 to retire",
+      ]),
+    }
+  })
+}
+
+test "the last --limit counts, and a name with a line break keeps to one line" with scenarios {
+  with_tool(() => {
+    write_tag(
+      "a.tag",
+      0x4c49_4e45_4e30_3002,
+      intact(sequence: 16, washes: 47, date: "2027-01-06"),
+      intact(sequence: 15, washes: 46, date: "2026-12-16"),
+    )
+
+    expect run_command("wash a.tag --date 2179-06-07") == refusal(2, date_out_of_range)
+    expect run_command("wash 'two\nlines.tag' a.tag --date 2027-01-07 --limit 150 --limit 48")
+      == CommandResult {
+        ..refusal(1, "two\\x0alines.tag: {no_such_file}"),
+        stdout: lines_of([
+          "two\\x0alines.tag: failed",
+          "a.tag: washed, item 4C494E454E303002, washes 48, retire",
+          "total: 1 washed, 0 already washed, 0 repeated, 1 failed, 0 interrupted, 1 to retire",
+        ]),
+      }
   })
 }
 

@@ -2,7 +2,7 @@
 import server/scenarios { CommandResult, read_file_bytes, run_command, write_file }
 import /src/main {
   a_item, b_is_damaged, created_text, damaged_at, date_warning, in_record_b, record_warning,
-  state_in, wash, washed_text, with_tool, write_tag,
+  state_in, washed_text, with_tool, write_tag,
 }
 import /src/samples { bytes_of, damaged, intact, new_tag, washed_hex }
 
