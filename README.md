@@ -233,7 +233,7 @@ the trusted one again. Its value is the same, and the update then stops.
 
 ## What's only tested
 - That kills, power cuts and disk failures leave the old state or the new one, even when one follows
-  a failed sync. These run on a simulated disk, and test/model.py cuts real writes short.
+  a failed sync. These run on a simulated disk, and test/against_model.py cuts real writes short.
 - That updates at once all count, that a decode during one shows the old state or the new, and that
   `create` never overwrites a file.
 - That updates at once never warn of each other's half-written record, and that a warning which
@@ -243,7 +243,7 @@ the trusted one again. Its value is the same, and the update then stops.
 - That loads at once all finish and count, even in opposite orders, and that with `--resume` they wash
   each tag once between them.
 - A load's lines, reasons, `retire` marks and total, and that each line comes as its file is done.
-  test/model.py compares random loads with a second implementation.
+  test/against_model.py compares random loads with a second implementation.
 - That the same load, with and without `--quiet`, gives the same bytes, total, reasons and exit code.
 - How arguments are read, including `--item`'s hex digits, and that a command with no `--date`
   isn't refused without cause.

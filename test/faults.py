@@ -7,8 +7,7 @@ import subprocess
 import sys
 from pathlib import Path
 
-PROGRAM = os.environ["PROGRAM"]
-TAG = Path("a.tag").resolve()
+from harness import PROGRAM, TAG, run_tests
 
 # FORMAT.md's example, which was washed on 2027-01-08.
 WASHED = bytes.fromhex("4c01e0040150123456789fea5783 000000268b7f962e91 010001268daa57c823")
@@ -21,7 +20,7 @@ DEVELOPMENT_NOTE = "Disk.close failed: other (said once an hour)\n"
 def run(command, image, *faults):
     """Returns the exit code, both streams and the tag's bytes. The faults only strike the tag."""
     TAG.write_bytes(image)
-    strace = ["strace", "-o", "trace", "-P", TAG, *(f"--inject={fault}" for fault in faults)]
+    strace = ["strace", "-o", "trace", "-P", TAG.resolve(), *(f"--inject={fault}" for fault in faults)]
     outcome = subprocess.run([*strace, PROGRAM, *command.split()], capture_output=True, text=True, timeout=30)
     for fault in faults:
         calls = Path("trace").read_text().splitlines()
@@ -54,5 +53,4 @@ if not shutil.which("strace") or subprocess.run(["strace", "-o", "trace", "true"
     Path(os.environ["SKIP_FILE"]).write_text("strace can't run here")
     sys.exit()
 
-test_a_failed_sync_gives_only_its_reason()
-test_a_failed_close_changes_nothing()
+run_tests(globals())
