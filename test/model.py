@@ -45,19 +45,27 @@ def wash_days(image):
     return [held[2] for held in ([b] if is_creation else [a, b]) if held]
 
 
-def warnings(image, day, quiet=False):
-    """Returns what an update of this image prints to standard error, if it isn't refused."""
-    sequence, _, last_day = trusted(image)
-    lines = []
+def record_warnings(image):
+    """Returns the warning for a damaged or unfinished record, unless that's a new tag's blank one."""
+    sequence, _, _ = trusted(image)
+    due = []
     for letter, raw in [("A", image[14:23]), ("B", image[23:32])]:
         if raw[0] != 0xFF:
             if raw != with_checksum(raw[:5]):
-                lines.append(f"record {letter} is damaged, so the count may be short")
+                due.append(f"record {letter} is damaged, so the count may be short")
         elif (letter, raw, sequence) != ("B", b"\xff" * 9, 0):
-            lines.append(f"record {letter} is blank or unfinished, so the count may be short")
-    if day < last_day and not quiet:
-        lines.append(f"{date(day)} is before the tag's last date, {date(last_day)}")
-    return "".join(f"linentag: warning: {line}\n" for line in lines)
+            due.append(f"record {letter} is blank or unfinished, so the count may be short")
+    return due
+
+
+def date_warnings(image, day):
+    _, _, last_day = trusted(image)
+    return [f"{date(day)} is before the tag's last date, {date(last_day)}"] if day < last_day else []
+
+
+def warnings(image, day):
+    """Returns what an update of this image prints to standard error, if it isn't refused."""
+    return "".join(f"linentag: warning: {due}\n" for due in record_warnings(image) + date_warnings(image, day))
 
 
 def load(names, files, day, limit, resume, quiet):
@@ -70,22 +78,23 @@ def load(names, files, day, limit, resume, quiet):
         is_good = len(image) == 32 and image[:14] == with_checksum(b"L\1" + image[2:10])
         sequence, washes, last_day = (is_good and trusted(image)) or (None, None, None)
         item = image[2:10].hex().upper()
+        due = []
         if washes is None:
             kind = line = "failed"
         elif item in firsts:
             kind, line = "repeated", f"repeat of {firsts[item]}"
         elif resume and day in wash_days(image):
-            kind = "already washed"
-            warned += warnings(image, day, quiet=True).replace("warning:", f"warning: {name}:")
+            # No date is written, so there's none to warn of, whether or not the load is quiet.
+            kind, due = "already washed", record_warnings(image)
         elif washes == 65535:
             kind = line = "failed"
         else:
-            kind = "washed"
-            warned += warnings(image, day, quiet).replace("warning:", f"warning: {name}:")
+            kind, due = "washed", record_warnings(image) + ([] if quiet else date_warnings(image, day))
             at = 23 if image[14:23] == record(sequence, washes, last_day) else 14
             washes += 1
             files[path] = image[:at] + record((sequence + 1) % 255, washes, day) + image[at + 9 :]
 
+        warned += "".join(f"linentag: warning: {name}: {warning}\n" for warning in due)
         if kind.endswith("washed"):
             firsts[item] = name
             line = f"{kind}, item {item}, washes {washes}"
