@@ -4,6 +4,7 @@ must only panic explicitly
 import cli
 import io
 import system
+import ./message
 import ./tag { Image, Problem }
 import ./tag_file
 import ./tally { Limit, Outcome, Tally }
@@ -128,7 +129,7 @@ pub fn wash(files: [cli.File], day: u16, is_resumed: Bool, limit: Limit?, is_qui
     invariant (counts.failed > 0) == (wash_file returned :failed)
     invariant (lost is not none) == (io.write_stdout failed _)
 
-    name = on_one_line(file.text())
+    name = message.on_one_line(file.text())
     outcome = wash_file(file.path(), name, day, is_resumed, is_quiet, first_names)
     if outcome is :washed(item, _) | :already_washed(item, _) | :interrupted(item) {
       first_names[item] = name
@@ -143,7 +144,7 @@ pub fn wash(files: [cli.File], day: u16, is_resumed: Bool, limit: Limit?, is_qui
 
   print_line(counts.total()) catch e { lost = e }
   if lost is some(cause) {
-    io.print_error("linentag: finished the load, but couldn't print all of it: {cause}")
+    message.print("finished the load, but couldn't print all of it: {cause}")
   }
 
   counts.exit_code(lost is not none)
@@ -273,7 +274,7 @@ fn wash_file(
       Problem(problem) => give_up(name, problem.message)
       io.Error(e) => give_up(name, "{e.reason}")
       tag_file.Interrupted(e) => {
-        print_reason(name, "{e.cause.reason}; decode the tag to see whether the wash was recorded")
+        message.print_about(name, message.interrupted("{e.cause.reason}"))
         :interrupted(item)
       }
     }
@@ -331,12 +332,9 @@ fn warn_of_spare(image: Image, name: Str) {
 }
 
 fn give_up(name: Str, reason: Str) -> Outcome {
-  print_reason(name, reason)
+  message.print_about(name, reason)
   :failed
 }
-
-// `io.report` would cut a long name short.
-fn print_reason(name: Str, reason: Str) { io.print_error("linentag: {name}: {reason}") }
 
 // A name is printed with the bytes that were typed, even if they aren't UTF-8.
 fn print_line(line: Str) {
@@ -344,6 +342,3 @@ fn print_line(line: Str) {
 
   io.write_stdout(system.raw_name_bytes("{line}\n"))
 }
-
-// Returns a file's name as it's printed.
-pub fn on_one_line(name: Str) -> Text { name.replace("\n", "\\x0a").replace("\r", "\\x0d") }

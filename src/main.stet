@@ -1,4 +1,4 @@
-// The linentag command: its arguments, messages and exit codes.
+// The linentag command: its arguments and exit codes.
 import cli
 import codec
 import io
@@ -7,6 +7,7 @@ import time { Date }
 import zone
 import ./days
 import ./load
+import ./message { report_error }
 import ./report
 import ./tag { Image, Problem }
 import ./tag_file
@@ -153,7 +154,7 @@ fn run(command: Command) -> u8 {
   match command {
     :create(file, options) => {
       image = tag.create(parse_item(options.item), options.washes, day_to_record(options.date))
-      tag_file.create(file.path(), image, load.on_one_line(file.text()))
+      tag_file.create(file.path(), image, message.on_one_line(file.text()))
       show(image)
     }
     :decode(file) => {
@@ -167,7 +168,7 @@ fn run(command: Command) -> u8 {
     }
     :update(file, options) => {
       day = day_to_record(options.date)
-      locked = tag_file.lock(file.path(), load.on_one_line(file.text()))
+      locked = tag_file.lock(file.path(), message.on_one_line(file.text()))
       show(tag_file.add_wash(locked, day))
     }
     :wash(options) => {
@@ -177,10 +178,6 @@ fn run(command: Command) -> u8 {
   }
 
   0
-}
-
-fn report_error(exit_code: u8, message: Str) -> u8 {
-  io.report(exit_code, "linentag: {system.unquoted_line(message)}")
 }
 
 // The image's report is all that was printed, and the exit code is the usual one. Or else the
@@ -243,15 +240,14 @@ fn main() -> u8 {
     result == code and io.printed() == []
   }
 
-  command = cli.read<Command>("linentag") catch e { return cli.report(e) }
+  command = cli.read<Command>(message.program_name) catch e { return cli.report(e) }
   run(command) catch failure {
     match failure {
       Problem(problem) => report_error(1, problem.message)
       BadArgument(argument) => report_error(2, argument.message)
       zone.UnknownZone(e) => report_error(2, "{e}")
       io.Error(e) => report_error(2, "{e}")
-      tag_file.Interrupted(e) =>
-        report_error(3, "{e.cause}; decode the tag to see whether the wash was recorded")
+      tag_file.Interrupted(e) => report_error(3, message.interrupted("{e.cause}"))
       OutputLost(lost) => report_error(4, "finished, but couldn't print the tag: {lost.cause}")
     }
   }

@@ -2,6 +2,7 @@
 must not panic
 
 import io
+import ./message
 import ./tag { Image, Problem, Slot, image_size }
 import ./update
 import ./warning
@@ -31,7 +32,7 @@ pub fn create(path: Path, image: Image, name: Str) {
   claim succeeds == (io.save_new returned _)
 
   if try_create(path, image) { return }
-  print_wait_notice(name)
+  message.print_wait_notice(name)
   while not try_create(path, image) {}
 }
 
@@ -136,7 +137,7 @@ fn wait_for_lock(file: io.File, name: Str) {
   }
 
   if try_lock(file) { return }
-  print_wait_notice(name)
+  message.print_wait_notice(name)
   while not try_lock(file) {}
 }
 
@@ -144,10 +145,6 @@ fn wait_for_lock(file: io.File, name: Str) {
 fn try_lock(file: io.File) -> Bool {
   file.lock(wait: patience) catch io.Error { reason: :busy, .. } { return false }
   true
-}
-
-fn print_wait_notice(name: Str) {
-  io.print_error("linentag: {name}: waiting for another program to finish with it")
 }
 
 // Gives the file back as it is.

@@ -4,6 +4,7 @@ must not panic
 
 import io
 import ./days
+import ./message
 import ./tag { Image, Slot }
 import ./update
 
@@ -47,7 +48,7 @@ pub fn print(warning: Warning, name: Str?) {
   claim io.print_error.calls.size == 1
   claim before io.print_error(line) { is_line_for(line, warning, name) }
 
-  message = match warning {
+  text = match warning {
     :damaged(slot) => "record {slot.label} is damaged, so the count may be short"
     :unfinished(slot) => "record {slot.label} is blank or unfinished, so the count may be short"
     :earlier_date(day, last_day) =>
@@ -55,8 +56,8 @@ pub fn print(warning: Warning, name: Str?) {
   }
 
   match name {
-    some(file) => io.print_error("linentag: warning: {file}: {message}")
-    none => io.print_error("linentag: warning: {message}")
+    some(file) => message.print("warning: {file}: {text}")
+    none => message.print("warning: {text}")
   }
 }
 
