@@ -95,7 +95,7 @@ fn day_to_record(given: Date?) -> u16 {
 }
 
 fn show(image: Image) {
-  io.write_stdout(report.describe(image)) catch cause { fail OutputLost { cause } }
+  io.write_stdout(report.format_tag(image)) catch cause { fail OutputLost { cause } }
 }
 
 // Returns the exit code.

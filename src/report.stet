@@ -1,15 +1,15 @@
-// The printed form of a tag.
+// The printed forms of a tag and of an item's identity.
 must not panic
 
 import ./days
 import ./tag { Image, Slot }
 
 // Has a count and a date only if a record is intact.
-pub fn describe(image: Image) -> Text {
+pub fn format_tag(image: Image) -> Text {
   claim is_report_of(result, image)
 
   current = tag.trusted(image)
-  var text = "item: {tag.item(image).hex(16).upper_ascii()}\n"
+  var text = "item: {format_item(tag.item(image))}\n"
   if current is some(trusted) {
     text.add("washes: {trusted.record.washes}\ndate: {days.to_date(trusted.record.day)}\n")
   }
@@ -27,6 +27,8 @@ pub fn describe(image: Image) -> Text {
 
   text
 }
+
+pub fn format_item(item: u64) -> Text { item.hex(16).upper_ascii() }
 
 // The text is the whole printed form of this image, so there's no room for another count or date.
 pub spec fn is_report_of(text: [u8], image: Image) -> Bool {

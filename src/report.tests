@@ -2,7 +2,7 @@ import ./record { Record }
 import ./samples { bytes_of, image_of, washed_hex }
 
 test "a tag with two intact records" {
-  expect describe(tag.parse(bytes_of(washed_hex))) == """
+  expect format_tag(tag.parse(bytes_of(washed_hex))) == """
     item: E004015012345678
     washes: 1
     date: 2027-01-08
@@ -13,7 +13,7 @@ test "a tag with two intact records" {
 }
 
 test "a new tag, whose identity keeps its leading zeros" {
-  expect describe(tag.create(0xab, 65_535, 65_535)) == """
+  expect format_tag(tag.create(0xab, 65_535, 65_535)) == """
     item: 00000000000000AB
     washes: 65535
     date: 2179-06-06
@@ -24,6 +24,6 @@ test "a new tag, whose identity keeps its leading zeros" {
 }
 
 test "no count or date is shown if neither record is intact" (a: Record, b: Record) {
-  expect describe(image_of(:spoiled(a), :spoiled(b)))
+  expect format_tag(image_of(:spoiled(a), :spoiled(b)))
     == "item: E004015012345678\nrecord A: damaged\nrecord B: damaged\n"
 }

@@ -1,6 +1,8 @@
 // What became of each file in a load: its line, the total and the exit code.
 must only panic explicitly
 
+import ./report
+
 pub type Outcome =
   | washed(item: u64, washes: u16)
   | already_washed(item: u64, washes: u16)
@@ -27,8 +29,8 @@ pub fn needs_action(outcome: Outcome, is_marked: Bool) -> Bool {
 
 pub fn line(name: Str, outcome: Outcome, is_marked: Bool) -> Text {
   text = match outcome {
-    :washed(item, washes) => "{name}: washed, {describe(item, washes)}"
-    :already_washed(item, washes) => "{name}: already washed, {describe(item, washes)}"
+    :washed(item, washes) => "{name}: washed, {item_and_washes(item, washes)}"
+    :already_washed(item, washes) => "{name}: already washed, {item_and_washes(item, washes)}"
     :repeat(_, washes, earlier_name) if is_marked =>
       "{name}: repeat of {earlier_name}, washes {washes}"
     :repeat(_, _, earlier_name) => "{name}: repeat of {earlier_name}"
@@ -39,7 +41,9 @@ pub fn line(name: Str, outcome: Outcome, is_marked: Bool) -> Text {
   if is_marked { text + ", retire" } else { text }
 }
 
-fn describe(item: u64, washes: u16) -> Text { "item {item.hex(16).upper_ascii()}, washes {washes}" }
+fn item_and_washes(item: u64, washes: u16) -> Text {
+  "item {report.format_item(item)}, washes {washes}"
+}
 
 pub fn Tally.add(edit self, outcome: Outcome) {
   match outcome {

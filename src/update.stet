@@ -68,7 +68,8 @@ pub fn plan(image: Image, day: u16) -> Plan {
   writes
 }
 
-// So a resumed load never repeats a wash that finished, and never skips one that was cut off.
+// `--resume` recognizes a finished wash while it's the last thing written to the tag. It doesn't
+// take one that was cut off for a wash, unless the tag already had one on that day.
 pub proof fn resume_sees_just_finished_washes(image: Image, day: u16) {
   claim if plan(image, day) returns writes { tag.is_washed_on(apply(image, writes), day) }
   claim if plan(image, day) returns writes and not tag.is_washed_on(image, day) {
@@ -76,8 +77,8 @@ pub proof fn resume_sees_just_finished_washes(image: Image, day: u16) {
   }
 }
 
-// Nor does it repeat one after one more wash on any day, whether that finished or was cut off. The
-// exception is a wash that puts sequence 0 back in record A, as every 510th does.
+// `--resume` still recognizes a wash after one more on any day, whether that finished or was cut
+// off. The exception is a wash that puts sequence 0 back in record A, as every 510th does.
 pub proof fn resume_sees_past_another_wash(image: Image, day: u16, other_day: u16) {
   claim if plan(image, day) returns writes
       and tag.trusted(apply(image, writes)) is some(wash)
