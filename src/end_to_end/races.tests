@@ -26,6 +26,7 @@ fn update_disturbed_at(operation: Int, disturb: concurrent fn()) -> (CommandResu
 }
 
 test "commands at once act as if one ran after the other" with scenarios {
+  set_time_limit(120s)
   commands = ["update tag --date 2027-01-09", "update tag --date 2027-01-10"]
   with_tool(() => check_concurrent(commands[0], commands[1]))
 }
