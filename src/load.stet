@@ -202,12 +202,11 @@ fn wash_file(
   claim tag_file.lock(path) called and tag_file.lock.calls.size == 1
 
   // The named file is washed at most once, and never if it's a repeat or is already washed.
-  claim before tag_file.add_wash(locked, its_day, named, quiet) {
+  claim before tag_file.add_wash(locked, its_day, occasion) {
     (any tag_file.lock returned found { found.image == locked.image })
       and locked.path == path
       and its_day == day
-      and named == name
-      and quiet == is_quiet
+      and occasion == :load(name, is_quiet)
       and not first_names.has(tag.item(locked.image))
       and not (is_resumed and tag.is_washed_on(locked.image, day))
       and tag_file.add_wash never called
@@ -228,8 +227,8 @@ fn wash_file(
 
   // Apart from a wash's, the only warning is for an already washed tag's other record.
   claim warn_of_spare.calls.size == Int(result is :already_washed(_, _))
-  claim before warn_of_spare(warned, named) {
-    named == name and any tag_file.lock returned found { found.image == warned }
+  claim before warn_of_spare(warned, occasion) {
+    occasion == :load(name, is_quiet) and any tag_file.lock returned found { found.image == warned }
   }
 
   // The outcome has the item of any wash that may have counted.
@@ -264,12 +263,12 @@ fn wash_file(
   }
 
   if is_resumed and tag.is_washed_on(locked.image, day) {
-    warn_of_spare(locked.image, name)
+    warn_of_spare(locked.image, :load(name, is_quiet))
     locked.close()
     return :already_washed(item, found.record.washes)
   }
 
-  image = tag_file.add_wash(locked, day, name, is_quiet) catch failure {
+  image = tag_file.add_wash(locked, day, :load(name, is_quiet)) catch failure {
     return match failure {
       Problem(problem) => give_up(name, problem.message)
       io.Error(e) => give_up(name, "{e.reason}")
@@ -324,11 +323,13 @@ spec fn is_sound_or_warned_of(image: Image, slot: tag.Slot) -> Bool {
 }
 
 // Gives the warning that a wash would for the record that isn't trusted, and none for the date.
-fn warn_of_spare(image: Image, name: Str) {
+fn warn_of_spare(image: Image, occasion: warning.Occasion) {
   claim warning.print.calls.size == Int(warning.for_spare(image) is not none)
-  claim before warning.print(given, named) { warning.for_spare(image) == given and named == name }
+  claim before warning.print(given, its_occasion) {
+    warning.for_spare(image) == given and its_occasion == occasion
+  }
 
-  if warning.for_spare(image) is some(due) { warning.print(due, name) }
+  if warning.for_spare(image) is some(due) { warning.print(due, occasion) }
 }
 
 fn give_up(name: Str, reason: Str) -> Outcome {

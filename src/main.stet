@@ -123,15 +123,14 @@ fn run(command: Command) -> u8 {
     tag_file.add_wash called or day_to_record failed _ or tag_file.lock failed _
   }
 
-  claim before tag_file.add_wash(locked, day, name, is_quiet) {
+  claim before tag_file.add_wash(locked, day, occasion) {
     command is :wash(_)
       or (command is :update(file, options)
         and locked.path == file.path()
         and (any tag_file.lock returned found { found.image == locked.image })
         and last day_to_record(options.date) returned chosen
         and day == chosen
-        and name is none
-        and not is_quiet
+        and occasion is :update
         and tag_file.add_wash never called)
   }
 
@@ -169,7 +168,7 @@ fn run(command: Command) -> u8 {
     :update(file, options) => {
       day = day_to_record(options.date)
       locked = tag_file.lock(file.path(), message.on_one_line(file.text()))
-      show(tag_file.add_wash(locked, day))
+      show(tag_file.add_wash(locked, day, :update))
     }
     :wash(options) => {
       day = day_to_record(options.date)

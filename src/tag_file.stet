@@ -5,7 +5,7 @@ import io
 import ./message
 import ./tag { Image, Problem, Slot, image_size }
 import ./update
-import ./warning
+import ./warning { Occasion }
 
 // How long to wait for another program before saying so. A longer wait is made of several of these,
 // since Stet has a notice of its own for one with no end.
@@ -156,9 +156,8 @@ pub fn Locked.close(take self) {
   close(file)
 }
 
-// Prints any warnings, adds one wash in place, as on a real tag, and returns the new image. The
-// warnings carry the name, if there is one. A quiet wash doesn't warn of its date.
-pub fn add_wash(take locked: Locked, day: u16, name: Str? = none, is_quiet: Bool = false) -> Image {
+// Prints any warnings, adds one wash in place, as on a real tag, and returns the new image.
+pub fn add_wash(take locked: Locked, day: u16, occasion: Occasion) -> Image {
   // No other file is opened, and the lock isn't given back early.
   claim never uses files except [
     io.stat,
@@ -227,13 +226,13 @@ pub fn add_wash(take locked: Locked, day: u16, name: Str? = none, is_quiet: Bool
   // The warnings for the planned wash all come before the first write, and there are no others.
   claim before io.File.write_at(_, _, _) {
     last update.plan(original, _) returned _
-      and warning.print.calls.size == warning.for_wash(original, day, is_quiet).size
+      and warning.print.calls.size == warning.for_wash(original, day, occasion).size
   }
 
-  claim before warning.print(due, named) {
+  claim before warning.print(due, its_occasion) {
     last update.plan(original, _) returned _
-      and warning.for_wash(original, day, is_quiet).get(warning.print.calls.size) == due
-      and named == name
+      and warning.for_wash(original, day, occasion).get(warning.print.calls.size) == due
+      and its_occasion == occasion
       and io.File.write_at never called
   }
 
@@ -258,12 +257,12 @@ pub fn add_wash(take locked: Locked, day: u16, name: Str? = none, is_quiet: Bool
     writes = update.plan(image, day)
 
     // Under the lock, an unfinished record can't be the work of an update that's still running.
-    warnings = warning.for_wash(image, day, is_quiet)
+    warnings = warning.for_wash(image, day, occasion)
     for done, due in warnings {
       invariant warning.print.calls.size == done
       invariant if done > 0 { warning.print(warnings[0]) returned _ }
 
-      warning.print(due, name)
+      warning.print(due, occasion)
     }
 
     // The file may have been changed since it was read, above all if a warning waited for its

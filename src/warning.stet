@@ -10,17 +10,21 @@ import ./update
 
 pub type Warning = damaged(Slot) | unfinished(Slot) | earlier_date(day: u16, last_day: u16)
 
+// The command that a tag is being washed by. A load's warnings name their file.
+pub type Occasion = update | load(file_name: Str, is_quiet: Bool)
+
 // Returns the warnings for a wash of this tag on this day, in the order that they're printed. A
-// quiet wash is still warned of a bad record, since it wipes out the only sign of a short count.
-pub fn for_wash(image: Image, day: u16, is_quiet: Bool = false) -> List<Warning> {
+// quiet load is still warned of a bad record, since it wipes out the only sign of a short count.
+pub fn for_wash(image: Image, day: u16, occasion: Occasion = :update) -> List<Warning> {
   claim if tag.trusted(image) is some(trusted) {
     result
       == due_for_record(image, if trusted.slot == :a { :b } else { :a })
-        + due_for_date(day, trusted.record.day, is_quiet)
+        + due_for_date(day, trusted.record.day, occasion)
   }
 
   current = tag.trusted(image) else return []
   var warnings: List<Warning> = if for_spare(image) is some(due) { [due] } else { [] }
+  is_quiet = occasion is :load(_, true)
   if not is_quiet and day < current.record.day {
     warnings.push(:earlier_date(day, current.record.day))
   }
@@ -42,11 +46,10 @@ pub fn for_spare(image: Image) -> Warning? {
   }
 }
 
-// A line that can't be printed is dropped, since that mustn't cost the tag its wash. A load gives
-// the file's name.
-pub fn print(warning: Warning, name: Str?) {
+// A line that can't be printed is dropped, since that mustn't cost the tag its wash.
+pub fn print(warning: Warning, occasion: Occasion) {
   claim io.print_error.calls.size == 1
-  claim before io.print_error(line) { is_line_for(line, warning, name) }
+  claim before io.print_error(line) { is_line_for(line, warning, occasion) }
 
   text = match warning {
     :damaged(slot) => "record {slot.label} is damaged, so the count may be short"
@@ -55,9 +58,9 @@ pub fn print(warning: Warning, name: Str?) {
       "{days.to_date(day)} is before the tag's last date, {days.to_date(last_day)}"
   }
 
-  match name {
-    some(file) => message.print("warning: {file}: {text}")
-    none => message.print("warning: {text}")
+  match occasion {
+    :load(file, _) => message.print("warning: {file}: {text}")
+    :update => message.print("warning: {text}")
   }
 }
 
@@ -71,16 +74,20 @@ spec fn due_for_record(image: Image, spare: Slot) -> [Warning] {
   }
 }
 
-spec fn due_for_date(day: u16, last_day: u16, is_quiet: Bool) -> [Warning] {
-  if is_quiet or days.to_date(day) >= days.to_date(last_day) {
+spec fn due_for_date(day: u16, last_day: u16, occasion: Occasion) -> [Warning] {
+  if occasion is :load(_, true) or days.to_date(day) >= days.to_date(last_day) {
     []
   } else {
     [:earlier_date(day, last_day)]
   }
 }
 
-spec fn is_line_for(line: Str, warning: Warning, name: Str?) -> Bool {
-  start = if name is some(file) { "linentag: warning: {file}: " } else { "linentag: warning: " }
+spec fn is_line_for(line: Str, warning: Warning, occasion: Occasion) -> Bool {
+  start = match occasion {
+    :update => "linentag: warning: "
+    :load(file, _) => "linentag: warning: {file}: "
+  }
+
   match warning {
     :damaged(:a) => line == start + "record A is damaged, so the count may be short"
     :damaged(:b) => line == start + "record B is damaged, so the count may be short"
