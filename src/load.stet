@@ -221,13 +221,13 @@ fn wash_file(
   // A count that may be short is never given for an item in silence.
   claim after tag_file.lock returned locked {
     if result is :washed(_, _) | :already_washed(_, _) {
-      is_sound_or_warned_of(locked.image, :a) and is_sound_or_warned_of(locked.image, :b)
+      warning.is_sound_or_warned_of(locked.image)
     }
   }
 
   // Apart from a wash's, the only warning is for an already washed tag's other record.
-  claim warn_of_spare.calls.size == Int(result is :already_washed(_, _))
-  claim before warn_of_spare(warned, occasion) {
+  claim warning.print_for_spare.calls.size == Int(result is :already_washed(_, _))
+  claim before warning.print_for_spare(warned, occasion) {
     occasion == :load(name, is_quiet) and any tag_file.lock returned found { found.image == warned }
   }
 
@@ -263,7 +263,7 @@ fn wash_file(
   }
 
   if is_resumed and tag.is_washed_on(locked.image, day) {
-    warn_of_spare(locked.image, :load(name, is_quiet))
+    warning.print_for_spare(locked.image, :load(name, is_quiet))
     locked.close()
     return :already_washed(item, found.record.washes)
   }
@@ -312,24 +312,6 @@ spec fn follows_rules(
       outcome == :failed and tag_file.add_wash failed _
     }
   }
-}
-
-// The record is intact or is a new tag's blank one, or else there's been a warning of it.
-spec fn is_sound_or_warned_of(image: Image, slot: tag.Slot) -> Bool {
-  tag.reading(image, slot) is :intact(_)
-    or tag.is_new(image)
-    or warning.print(:damaged(slot)) returned _
-    or warning.print(:unfinished(slot)) returned _
-}
-
-// Gives the warning that a wash would for the record that isn't trusted, and none for the date.
-fn warn_of_spare(image: Image, occasion: warning.Occasion) {
-  claim warning.print.calls.size == Int(warning.for_spare(image) is not none)
-  claim before warning.print(given, its_occasion) {
-    warning.for_spare(image) == given and its_occasion == occasion
-  }
-
-  if warning.for_spare(image) is some(due) { warning.print(due, occasion) }
 }
 
 fn give_up(name: Str, reason: Str) -> Outcome {

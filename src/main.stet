@@ -28,7 +28,7 @@ claim before io.File.lock(_, wait, _) { wait <= 10s }
 claim before io.save_new(_, _, wait) { wait <= 10s }
 
 // Warnings are only given for a wash, or for a tag that a load finds already washed.
-claim never uses warning.print except [tag_file.add_wash, load.warn_of_spare]
+claim never uses warning.print except [tag_file.add_wash, warning.print_for_spare]
 
 // Creates, decodes and updates files that hold a linen tag's 32 bytes.
 type Command =

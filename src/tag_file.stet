@@ -3,7 +3,7 @@ must not panic
 
 import io
 import ./message
-import ./tag { Image, Problem, Slot, image_size }
+import ./tag { Image, Problem, image_size }
 import ./update
 import ./warning { Occasion }
 
@@ -158,17 +158,8 @@ pub fn Locked.close(take self) {
 
 // Prints any warnings, adds one wash in place, as on a real tag, and returns the new image.
 pub fn add_wash(take locked: Locked, day: u16, occasion: Occasion) -> Image {
-  // No other file is opened, and the lock isn't given back early.
-  claim never uses files except [
-    io.stat,
-    io.File.stat,
-    read_image,
-    io.File.write_at,
-    io.File.sync,
-    close,
-  ]
-
-  // The file is closed, however the wash ends.
+  // No other file is opened, and this one is closed at the end, however the wash went.
+  claim never uses files except [write_plan, close]
   claim io.File.close called
 
   // There's one plan, for the image that was read and the day that was given.
@@ -176,123 +167,47 @@ pub fn add_wash(take locked: Locked, day: u16, occasion: Occasion) -> Image {
     planned == locked.image and planned_day == day and update.plan never called
   }
 
-  // The first write changes nothing. The rest are the plan's, in its order, so a run that stops has
-  // written the start of the plan.
-  claim before io.File.write_at(_, at, bytes) {
-    step = io.File.write_at.calls.size - 1
-    last update.plan(original, _) returned planned
-      and if step < 0 {
-        0 <= at < 32 and bytes == [original[at]]
-      } else {
-        step < planned.size and at == planned[step].at and bytes == [planned[step].byte]
-      }
+  claim before write_plan(_, path, image, writes) {
+    path == locked.path
+      and image == locked.image
+      and last update.plan returned planned
+      and planned == writes
+      and write_plan never called
   }
 
-  // No write can overtake another on its way to the disk, or follow one that failed.
-  claim before io.File.write_at(_, _, _) { io.File.write_at never called or is_synced() }
-
-  // On success the whole plan is on the disk, and the result is what the file now holds.
-  claim if succeeds {
-    last update.plan(original, _) returned planned
-      and io.File.write_at.calls.size == 1 + planned.size
-      and is_synced()
-      and result == update.apply(original, planned)
-      and is_seen_to_hold(result)
-  }
-
-  // Other programs may ignore the lock. So a byte is only written if the file has just been seen to
-  // hold the image that was planned for, with no changes but the plan's so far.
-  claim before io.File.write_at(_, _, _) {
-    done = max(io.File.write_at.calls.size - 1, 0)
-    last update.plan(original, _) returned planned
-      and is_seen_to_hold(update.apply(original, planned[..done]))
-  }
-
-  // The path still leads to the open file before each write, and after the last.
-  claim before io.File.write_at(_, _, _) { is_seen_at(locked.path) }
-  claim if succeeds { is_seen_at(locked.path) }
-
-  // Whatever the plan says, no write lands on the identity or the trusted record.
-  claim before io.File.write_at(_, at, _) {
-    last read_image returned found
-      and tag.trusted(found) is some(current)
-      and if current.slot == :a { 23 <= at < 32 } else { 14 <= at < 23 }
-  }
-
-  claim if succeeds {
-    last update.plan(original, _) returned _ and update.adds_one_wash(original, result, day)
-  }
-
-  // The warnings for the planned wash all come before the first write, and there are no others.
-  claim before io.File.write_at(_, _, _) {
-    last update.plan(original, _) returned _
-      and warning.print.calls.size == warning.for_wash(original, day, occasion).size
-  }
-
-  claim before warning.print(due, its_occasion) {
-    last update.plan(original, _) returned _
-      and warning.for_wash(original, day, occasion).get(warning.print.calls.size) == due
+  // The wash's warnings are given once, before the file is checked and written.
+  claim never uses Stderr except [warning.print_for_wash]
+  claim before write_plan { warning.print_for_wash returned _ }
+  claim before warning.print_for_wash(image, its_day, its_occasion) {
+    image == locked.image
+      and its_day == day
       and its_occasion == occasion
-      and io.File.write_at never called
+      and update.plan returned _
+      and warning.print_for_wash never called
   }
 
-  claim never uses Stderr except [warning.print]
+  // Whatever the plan and the warnings' rules say, no write lands on the identity or the trusted
+  // record, and no byte of a bad record is written over in silence.
+  claim before io.File.write_at(_, at, _) { is_in_spare_record(at) }
+  claim before io.File.write_at(_, _, _) { warning.is_sound_or_warned_of(locked.image) }
 
-  // Whatever the warnings' rules say, no byte of a bad record is written over in silence.
-  claim before io.File.write_at(_, at, _) {
-    slot = if at < 23 { Slot.a } else { Slot.b }
-    last update.plan(original, _) returned _
-      and (tag.reading(original, slot) is :intact(_)
-        or tag.is_new(original)
-        or warning.print(:damaged(slot)) returned _
-        or warning.print(:unfinished(slot)) returned _)
+  // It only gives up for a reason, and otherwise the tag has one more wash.
+  claim fails == (update.plan failed _ or write_plan failed _)
+  claim (fails Interrupted(_)) == (write_plan failed Interrupted(_))
+  claim if succeeds {
+    last write_plan returned written
+      and result == written
+      and update.adds_one_wash(locked.image, result, day)
+      and warning.is_sound_or_warned_of(locked.image)
   }
-
-  // It only gives up for a reason, and it's interrupted exactly when the plan was begun.
-  claim fails == has_failed_step()
-  claim if fails { (fails Interrupted(_)) == (io.File.write_at.calls.size > 1) }
 
   Locked { file, path, image } = take locked
   washed = {
     writes = update.plan(image, day)
 
     // Under the lock, an unfinished record can't be the work of an update that's still running.
-    warnings = warning.for_wash(image, day, occasion)
-    for done, due in warnings {
-      invariant warning.print.calls.size == done
-      invariant if done > 0 { warning.print(warnings[0]) returned _ }
-
-      warning.print(due, occasion)
-    }
-
-    // The file may have been changed since it was read, above all if a warning waited for its
-    // reader.
-    confirm_named(file, path)
-    confirm_holds(file, image)
-
-    // Saying this here makes the loop's proof quicker.
-    prove not has_failed_step()
-
-    // An earlier run may have left the trusted record unsaved, and it has to reach the disk before
-    // the other one is given up. If that run's sync failed, another sync won't save it unless its
-    // block is written again, so this rewrites a byte of the spare record as it is. The system may
-    // have dropped the unsaved record just before that, which reading it again shows.
-    spare_at = writes[0].at
-    write_byte(file, path, update.Write { at: spare_at, byte: image[spare_at] }, expected: image)
-
-    var written = image
-    for step, write in writes {
-      invariant io.File.write_at.calls.size == 1 + step
-      invariant written == update.apply(image, writes[..step])
-      invariant is_seen_to_hold(written)
-      invariant is_seen_at(path)
-      invariant not has_failed_step()
-
-      written = update.apply(image, writes[..step + 1])
-      write_byte(file, path, write, expected: written) catch cause { fail Interrupted { cause } }
-    }
-
-    written
+    warning.print_for_wash(image, day, occasion)
+    write_plan(file, path, image, writes)
   } catch failure {
     close(file)
     fail failure
@@ -300,6 +215,73 @@ pub fn add_wash(take locked: Locked, day: u16, occasion: Occasion) -> Image {
 
   close(file)
   washed
+}
+
+// Writes a plan that was made for `image`, a byte at a time, and returns the new image.
+fn write_plan(file: io.File, path: Path, image: Image, writes: update.Plan) -> Image {
+  // No other file is opened, and the lock isn't given back.
+  claim never uses files except [io.stat, io.File.stat, read_image, io.File.write_at, io.File.sync]
+
+  // The first write changes nothing. The rest are the plan's, in its order, so a run that stops has
+  // written the start of the plan.
+  claim before io.File.write_at(_, at, bytes) {
+    step = io.File.write_at.calls.size - 1
+    if step < 0 {
+      0 <= at < 32 and bytes == [image[at]]
+    } else {
+      step < writes.size and at == writes[step].at and bytes == [writes[step].byte]
+    }
+  }
+
+  // No write can overtake another on its way to the disk, or follow one that failed.
+  claim before io.File.write_at(_, _, _) { io.File.write_at never called or is_synced() }
+
+  // Other programs may ignore the lock. So a byte is only written if the file has just been seen at
+  // its path, holding the image that was planned for with no changes but the plan's so far.
+  claim before io.File.write_at(_, _, _) {
+    done = max(io.File.write_at.calls.size - 1, 0)
+    is_seen_at(path) and is_seen_to_hold(update.apply(image, writes[..done]))
+  }
+
+  // On success the whole plan is on the disk, and the result is what the named file now holds.
+  claim if succeeds {
+    io.File.write_at.calls.size == 1 + writes.size
+      and is_synced()
+      and result == update.apply(image, writes)
+      and is_seen_at(path)
+      and is_seen_to_hold(result)
+  }
+
+  // It only gives up for a reason, and it's interrupted exactly when the plan was begun.
+  claim fails == has_failed_step()
+  claim if fails { (fails Interrupted(_)) == (io.File.write_at.calls.size > 1) }
+
+  // The file may have been changed since it was read, above all if a warning waited for its reader.
+  confirm_named(file, path)
+  confirm_holds(file, image)
+
+  // Saying this here makes the loop's proof quicker.
+  prove not has_failed_step()
+
+  // An earlier run may have left the trusted record unsaved, and it has to reach the disk before
+  // the other one is given up. If that run's sync failed, another sync won't save it unless its
+  // block is written again, so this rewrites a byte of the spare record as it is. The system may
+  // have dropped the unsaved record just before that, which reading it again shows.
+  spare_at = writes[0].at
+  write_byte(file, path, update.Write { at: spare_at, byte: image[spare_at] }, expected: image)
+
+  var written = image
+  for step, write in writes {
+    invariant io.File.write_at.calls.size == 1 + step
+    invariant written == update.apply(image, writes[..step])
+    invariant is_seen_at(path) and is_seen_to_hold(written)
+    invariant not has_failed_step()
+
+    written = update.apply(image, writes[..step + 1])
+    write_byte(file, path, write, expected: written) catch cause { fail Interrupted { cause } }
+  }
+
+  written
 }
 
 // A failure here is no news, since each write has been synced or has been reported as failed. But
@@ -341,10 +323,16 @@ fn confirm_holds(file: io.File, expected: Image) {
   if found != expected { fail file.error(:changed) }
 }
 
-// One of an update's steps has failed.
+// In the image that was last read, this offset is in the record that isn't trusted.
+spec fn is_in_spare_record(at: Int) -> Bool {
+  last read_image returned found
+    and tag.trusted(found) is some(current)
+    and if current.slot == :a { 23 <= at < 32 } else { 14 <= at < 23 }
+}
+
+// One of the steps of writing a plan has failed.
 spec fn has_failed_step() -> Bool {
   read_image failed _
-    or update.plan failed _
     or confirm_named failed _
     or confirm_holds failed _
     or io.File.write_at failed _
@@ -359,21 +347,19 @@ spec fn is_synced() -> Bool {
     and after io.File.write_at(_, _, _) returned _ { io.File.sync returned _ }
 }
 
-// The file has been read since its last sync or warning, and this is what it held.
+// The file has been read since its last sync, and this is what it held.
 spec fn is_seen_to_hold(image: Image) -> Bool {
   last read_image returned found
     and found == image
-    and (after io.File.sync returned _ { read_image returned _ })
-    and after warning.print returned _ { read_image returned _ }
+    and after io.File.sync returned _ { read_image returned _ }
 }
 
-// The path has been looked up since the last sync or warning, and it led to the open file.
+// The path has been looked up since the last sync, and it led to the open file.
 spec fn is_seen_at(path: Path) -> Bool {
   last io.stat(path) returned some(named)
     and last io.File.stat returned opened
     and named.is_same_file(opened)
-    and (after io.File.sync returned _ { io.stat(path) returned _ })
-    and after warning.print returned _ { io.stat(path) returned _ }
+    and after io.File.sync returned _ { io.stat(path) returned _ }
 }
 
 fn read_image(file: io.File) -> Image {

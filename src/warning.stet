@@ -46,8 +46,33 @@ pub fn for_spare(image: Image) -> Warning? {
   }
 }
 
+// Gives just the warnings that are due for a wash, in order.
+pub fn print_for_wash(image: Image, day: u16, occasion: Occasion) {
+  claim never uses Stderr except [print]
+  claim print.calls.size == for_wash(image, day, occasion).size
+  claim before print(given, its_occasion) {
+    for_wash(image, day, occasion).get(print.calls.size) == given and its_occasion == occasion
+  }
+
+  warnings = for_wash(image, day, occasion)
+  for done, due in warnings {
+    invariant print.calls.size == done
+    invariant if done > 0 { print(warnings[0]) returned _ }
+
+    print(due, occasion)
+  }
+}
+
+// Gives the warning that a wash would for the record that isn't trusted, and none for the date.
+pub fn print_for_spare(image: Image, occasion: Occasion) {
+  claim print.calls.size == Int(for_spare(image) is not none)
+  claim before print(given, its_occasion) { for_spare(image) == given and its_occasion == occasion }
+
+  if for_spare(image) is some(due) { print(due, occasion) }
+}
+
 // A line that can't be printed is dropped, since that mustn't cost the tag its wash.
-pub fn print(warning: Warning, occasion: Occasion) {
+fn print(warning: Warning, occasion: Occasion) {
   claim io.print_error.calls.size == 1
   claim before io.print_error(line) { is_line_for(line, warning, occasion) }
 
@@ -62,6 +87,17 @@ pub fn print(warning: Warning, occasion: Occasion) {
     :load(file, _) => message.print("warning: {file}: {text}")
     :update => message.print("warning: {text}")
   }
+}
+
+// Each record is intact or is a new tag's blank one, or else there's been a warning of it.
+pub spec fn is_sound_or_warned_of(image: Image) -> Bool {
+  tag.is_new(image) or is_intact_or_warned_of(image, :a) and is_intact_or_warned_of(image, :b)
+}
+
+spec fn is_intact_or_warned_of(image: Image, slot: Slot) -> Bool {
+  tag.reading(image, slot) is :intact(_)
+    or print(:damaged(slot)) returned _
+    or print(:unfinished(slot)) returned _
 }
 
 spec fn due_for_record(image: Image, spare: Slot) -> [Warning] {
