@@ -23,9 +23,10 @@ claim never uses files except [
   tag_file.Locked.close,
 ]
 
-// A wait for a lock that has no end would print Stet's own notice, which isn't for a technician.
-claim before io.File.lock(_, wait, _) { wait <= 10s }
-claim before io.save_new(_, _, wait) { wait <= 10s }
+// Each wait for another program is for 10 seconds. One with no end would print Stet's own notice,
+// which isn't for a technician.
+claim before io.File.lock(_, wait, _) { wait == 10s }
+claim before io.save_new(_, _, wait) { wait == 10s }
 
 // Warnings are only given for a wash, or for a tag that a load finds already washed.
 claim never uses warning.print except [tag_file.add_wash, warning.print_for_spare]

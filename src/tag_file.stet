@@ -21,19 +21,14 @@ pub unique type Locked {
   pub readonly image: Image,
 } must finish
 
-// Fails if the name is taken, so that no tag's history is overwritten. It waits for any other run
-// that's creating the same file.
+// Fails if the path is taken, so that no tag's history is overwritten. It waits for any other run
+// that's creating the same file, and `name` is for the notice of a long wait.
 pub fn create(path: Path, image: Image, name: Str) {
   claim never uses files except [io.save_new]
-  claim before io.save_new(saved, contents, wait) {
-    saved == path and contents == image[..] and wait <= patience
-  }
-
+  claim before io.save_new(saved, contents, _) { saved == path and contents == image[..] }
   claim succeeds == (io.save_new returned _)
 
-  if try_create(path, image) { return }
-  message.print_wait_notice(name)
-  while not try_create(path, image) {}
+  keep_trying(name, () => try_create(path, image))
 }
 
 // Returns false if another run was creating the file for the whole wait. A disk can also say that
@@ -72,7 +67,8 @@ pub fn read(path: Path) -> Image {
   image
 }
 
-// Opens the file for an update, waits for its lock and reads it. A long wait's notice has the name.
+// Opens the file for an update, waits for its lock and reads it. `name` is for the notice of a long
+// wait.
 pub fn lock(path: Path, name: Str) -> Locked {
   // One file is opened, and it's read under a lock that's never given back early.
   claim never uses files except [
@@ -86,7 +82,6 @@ pub fn lock(path: Path, name: Str) -> Locked {
 
   claim io.open_to_write.calls.size <= 1 and wait_for_lock.calls.size <= 1
   claim before io.open_to_write(opened, creates) { opened == path and not creates }
-  claim before io.File.lock(_, wait, is_shared) { wait <= patience and not is_shared }
   claim before read_image(_) { io.File.lock returned _ }
   claim if succeeds {
     result.path == path and last read_image returned found and found == result.image
@@ -118,9 +113,7 @@ pub fn lock(path: Path, name: Str) -> Locked {
 // Waits however long it takes.
 fn wait_for_lock(file: io.File, name: Str) {
   claim never uses files except [io.File.lock]
-  claim before io.File.lock(_, wait, is_shared) {
-    wait == 10s and not is_shared and io.File.lock never returned _
-  }
+  claim before io.File.lock(_, _, is_shared) { not is_shared and io.File.lock never returned _ }
 
   // It never gives up just because another program has the lock.
   claim succeeds == (io.File.lock returned _)
@@ -136,15 +129,21 @@ fn wait_for_lock(file: io.File, name: Str) {
       and any io.File.lock failed failure { failure.reason == :busy }
   }
 
-  if try_lock(file) { return }
-  message.print_wait_notice(name)
-  while not try_lock(file) {}
+  keep_trying(name, () => try_lock(file))
 }
 
 // Returns false if another program had the lock for the whole wait.
 fn try_lock(file: io.File) -> Bool {
   file.lock(wait: patience) catch io.Error { reason: :busy, .. } { return false }
   true
+}
+
+// Repeats an attempt, which waits for `patience`, until it works. If the first one doesn't, this
+// says that the named file is being waited for.
+fn keep_trying(name: Str, attempt: fn() -> Bool fails io.Error) {
+  if attempt() { return }
+  message.print_wait_notice(name)
+  while not attempt() {}
 }
 
 // Gives the file back as it is.
