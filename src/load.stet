@@ -9,19 +9,25 @@ import ./tag { Image, Problem }
 import ./tag_file
 import ./tally { Limit, Outcome, Tally }
 import ./update
-import ./warning
+import ./warning { Occasion }
 
-// Prints a line for each file and then the total, and returns the exit code. A quiet load leaves
-// out the lines of files that need no action, and the warnings of its date.
-pub fn wash(files: [cli.File], day: u16, is_resumed: Bool, limit: Limit?, is_quiet: Bool) -> u8 {
+pub data Options {
+  day: u16,
+  limit: Limit?,
+
+  // A resumed load skips the tags that have been washed on its day.
+  is_resumed: Bool,
+
+  // A quiet load leaves out the lines of files that need no action, and the warnings of its date.
+  is_quiet: Bool,
+}
+
+// Prints a line for each file and then the total, and returns the exit code.
+pub fn wash(files: [cli.File], options: Options) -> u8 {
   // Every file gets its turn, in order, whatever became of the others.
   claim succeeds and wash_file.calls.size == files.size
-  claim before wash_file(path, _, its_day, resumes, quiet, _) {
-    files.get(wash_file.calls.size) is some(file)
-      and path == file.path()
-      and its_day == day
-      and resumes == is_resumed
-      and quiet == is_quiet
+  claim before wash_file(path, _, its_options, _) {
+    files.get(wash_file.calls.size) is some(file) and path == file.path() and its_options == options
   }
 
   claim never uses files except [wash_file]
@@ -47,7 +53,9 @@ pub fn wash(files: [cli.File], day: u16, is_resumed: Bool, limit: Limit?, is_qui
   // with sequence 0 could be anything but a wash.
   claim before tag_file.add_wash(locked, _, _) {
     every slot: tag.Slot {
-      if is_resumed and tag.reading(locked.image, slot) is :intact(held) and held.day == day {
+      if options.is_resumed
+          and tag.reading(locked.image, slot) is :intact(held)
+          and held.day == options.day {
         slot == :a and held.sequence == 0
       }
     }
@@ -55,7 +63,7 @@ pub fn wash(files: [cli.File], day: u16, is_resumed: Bool, limit: Limit?, is_qui
 
   // A file that has to be acted on is never hidden, nor is any file of a load that isn't quiet.
   claim after wash_file(_, name) returned outcome {
-    if not is_quiet or is_urgent(outcome, limit) { has_line(name, outcome) }
+    if not options.is_quiet or is_urgent(outcome, options.limit) { has_line(name, outcome) }
   }
 
   // Each line is of the file that has just had its turn.
@@ -63,21 +71,21 @@ pub fn wash(files: [cli.File], day: u16, is_resumed: Bool, limit: Limit?, is_qui
 
   // A quiet load has a line for no other, unless that line marks its item to retire.
   claim before tally.line(_, outcome, is_marked) {
-    not is_quiet or is_marked or outcome is :failed | :interrupted(_)
+    not options.is_quiet or is_marked or outcome is :failed | :interrupted(_)
   }
 
   // An item is marked if any of its files is at or above the limit.
   claim every item: u64 {
-    not (any wash_file returned outcome { worn_out_item(outcome, limit) == item })
-      or has_mark(item, limit)
+    not (any wash_file returned outcome { worn_out_item(outcome, options.limit) == item })
+      or has_mark(item, options.limit)
   }
 
   // It's only marked on the line of such a file, and only once.
   claim before tally.line(_, outcome, is_marked) {
     if is_marked {
-      worn_out_item(outcome, limit) is some(item)
+      worn_out_item(outcome, options.limit) is some(item)
         and every tally.line(_, earlier, was_marked) returned _ {
-          if was_marked { worn_out_item(earlier, limit) != item }
+          if was_marked { worn_out_item(earlier, options.limit) != item }
         }
     }
   }
@@ -93,7 +101,7 @@ pub fn wash(files: [cli.File], day: u16, is_resumed: Bool, limit: Limit?, is_qui
       0
     }
 
-  var counts = Tally { limit }
+  var counts = Tally { limit: options.limit }
   var first_names = Map<u64, Text>()
   var lost: io.Error? = none
   for done, file in files {
@@ -111,17 +119,22 @@ pub fn wash(files: [cli.File], day: u16, is_resumed: Bool, limit: Limit?, is_qui
     }
 
     invariant after wash_file(_, past_name) returned past {
-      if not is_quiet or is_urgent(past, limit) { has_line(past_name, past) }
+      if not options.is_quiet or is_urgent(past, options.limit) { has_line(past_name, past) }
     }
 
-    invariant counts.limit == limit
-    invariant every item in counts.to_retire { first_names.has(item) and has_mark(item, limit) }
+    invariant counts.limit == options.limit
+    invariant every item in counts.to_retire {
+      first_names.has(item) and has_mark(item, options.limit)
+    }
+
     invariant every tally.line(_, past, was_marked) returned _ {
-      if was_marked and worn_out_item(past, limit) is some(item) { counts.to_retire.has(item) }
+      if was_marked and worn_out_item(past, options.limit) is some(item) {
+        counts.to_retire.has(item)
+      }
     }
 
     invariant every wash_file returned past {
-      if worn_out_item(past, limit) is some(item) { counts.to_retire.has(item) }
+      if worn_out_item(past, options.limit) is some(item) { counts.to_retire.has(item) }
     }
 
     invariant counts.interrupted >= 0 and counts.failed >= 0
@@ -130,14 +143,14 @@ pub fn wash(files: [cli.File], day: u16, is_resumed: Bool, limit: Limit?, is_qui
     invariant (lost is not none) == (io.write_stdout failed _)
 
     name = message.on_one_line(file.text())
-    outcome = wash_file(file.path(), name, day, is_resumed, is_quiet, first_names)
+    outcome = wash_file(file.path(), name, options, first_names)
     if outcome is :washed(item, _) | :already_washed(item, _) | :interrupted(item) {
       first_names[item] = name
     }
 
     counts.add(outcome)
     is_marked = counts.mark(outcome)
-    if not is_quiet or tally.needs_action(outcome, is_marked) {
+    if not options.is_quiet or tally.needs_action(outcome, is_marked) {
       print_line(tally.line(name, outcome, is_marked)) catch e { lost = e }
     }
   }
@@ -189,14 +202,7 @@ spec fn has_mark(item: u64, limit: Limit?) -> Bool {
 
 // `first_names` has the items that have had their turn, each with its file's name. The file's lock
 // is given back before this returns, so two loads can't wait for each other.
-fn wash_file(
-  path: Path,
-  name: Str,
-  day: u16,
-  is_resumed: Bool,
-  is_quiet: Bool,
-  first_names: Map<u64, Text>,
-) -> Outcome {
+fn wash_file(path: Path, name: Str, options: Options, first_names: Map<u64, Text>) -> Outcome {
   claim never panics
   claim never uses files except [tag_file.lock, tag_file.add_wash, tag_file.Locked.close]
   claim tag_file.lock(path) called and tag_file.lock.calls.size == 1
@@ -205,17 +211,17 @@ fn wash_file(
   claim before tag_file.add_wash(locked, its_day, occasion) {
     (any tag_file.lock returned found { found.image == locked.image })
       and locked.path == path
-      and its_day == day
-      and occasion == :load(name, is_quiet)
+      and its_day == options.day
+      and occasion == :load(name, options.is_quiet)
       and not first_names.has(tag.item(locked.image))
-      and not (is_resumed and tag.is_washed_on(locked.image, day))
+      and not (options.is_resumed and tag.is_washed_on(locked.image, options.day))
       and tag_file.add_wash never called
   }
 
   // The first rule that fits decides the outcome.
   claim if tag_file.lock failed _ { result == :failed }
   claim after tag_file.lock returned locked {
-    follows_rules(result, locked.image, day, is_resumed, first_names)
+    follows_rules(result, locked.image, options, first_names)
   }
 
   // A count that may be short is never given for an item in silence.
@@ -228,7 +234,8 @@ fn wash_file(
   // Apart from a wash's, the only warning is for an already washed tag's other record.
   claim warning.print_for_spare.calls.size == Int(result is :already_washed(_, _))
   claim before warning.print_for_spare(warned, occasion) {
-    occasion == :load(name, is_quiet) and any tag_file.lock returned found { found.image == warned }
+    occasion == :load(name, options.is_quiet)
+      and any tag_file.lock returned found { found.image == warned }
   }
 
   // The outcome has the item of any wash that may have counted.
@@ -243,52 +250,57 @@ fn wash_file(
   // A file that's reported as neither washed nor interrupted gets no byte of a new record.
   claim if result is not (:washed(_, _) | :interrupted(_)) { io.File.write_at.calls.size <= 1 }
 
-  locked = tag_file.lock(path, name) catch failure {
-    return match failure {
-      Problem(problem) => give_up(name, problem.message)
-      io.Error(e) => give_up(name, "{e.reason}")
+  take_turn(path, name, options, first_names) catch failure {
+    match failure {
+      Problem(problem) => message.print_about(name, problem.message)
+      io.Error(e) => message.print_about(name, "{e.reason}")
     }
-  }
 
-  // This is all decided under the lock, so two resumed loads can't both wash the tag.
-  found = tag.trusted(locked.image) else {
+    :failed
+  }
+}
+
+// Does the work of `wash_file`, and fails with the reason if the file does.
+fn take_turn(path: Path, name: Str, options: Options, first_names: Map<u64, Text>) -> Outcome {
+  occasion = Occasion.load(name, options.is_quiet)
+  locked = tag_file.lock(path, name)
+
+  // This is decided under the lock, so two resumed loads can't both wash the tag.
+  if outcome_without_wash(locked.image, options, first_names) is some(outcome) {
+    if outcome is :already_washed(_, _) { warning.print_for_spare(locked.image, occasion) }
     locked.close()
-    return give_up(name, Problem.no_intact_record.message)
+    if outcome is :failed { fail Problem.no_intact_record }
+    return outcome
   }
 
   item = tag.item(locked.image)
-  if first_names.get(item) is some(earlier_name) {
-    locked.close()
-    return :repeat(item, found.record.washes, earlier_name)
-  }
-
-  if is_resumed and tag.is_washed_on(locked.image, day) {
-    warning.print_for_spare(locked.image, :load(name, is_quiet))
-    locked.close()
-    return :already_washed(item, found.record.washes)
-  }
-
-  image = tag_file.add_wash(locked, day, :load(name, is_quiet)) catch failure {
-    return match failure {
-      Problem(problem) => give_up(name, problem.message)
-      io.Error(e) => give_up(name, "{e.reason}")
-      tag_file.Interrupted(e) => {
-        message.print_about(name, message.interrupted("{e.cause.reason}"))
-        :interrupted(item)
-      }
-    }
+  image = tag_file.add_wash(locked, options.day, occasion) catch tag_file.Interrupted(e) {
+    message.print_about(name, message.interrupted("{e.cause.reason}"))
+    return :interrupted(item)
   }
 
   current = tag.trusted(image) else panic("a tag that's just been washed has a trusted record")
   :washed(item, current.record.washes)
 }
 
+// Returns none if the tag is to be washed.
+fn outcome_without_wash(image: Image, options: Options, first_names: Map<u64, Text>) -> Outcome? {
+  found = tag.trusted(image) else return :failed
+  (item, washes) = (tag.item(image), found.record.washes)
+  if first_names.get(item) is some(earlier_name) {
+    :repeat(item, washes, earlier_name)
+  } else if options.is_resumed and tag.is_washed_on(image, options.day) {
+    :already_washed(item, washes)
+  } else {
+    none
+  }
+}
+
 // The outcome is README.md's for a file that held this image, given how any wash of it went.
 spec fn follows_rules(
   outcome: Outcome,
   image: Image,
-  day: u16,
-  is_resumed: Bool,
+  options: Options,
   first_names: Map<u64, Text>,
 ) -> Bool {
   item = tag.item(image)
@@ -299,24 +311,19 @@ spec fn follows_rules(
         and repeated == item
         and washes == found.record.washes
         and named == earlier
-    } else if is_resumed and tag.is_washed_on(image, day) {
+    } else if options.is_resumed and tag.is_washed_on(image, options.day) {
       outcome == :already_washed(item, found.record.washes)
     } else if last tag_file.add_wash returned later {
       outcome is :washed(washed, washes)
         and washed == item
         and washes == found.record.washes + 1
-        and update.adds_one_wash(image, later, day)
+        and update.adds_one_wash(image, later, options.day)
     } else if tag_file.add_wash failed tag_file.Interrupted(_) {
       outcome == :interrupted(item)
     } else {
       outcome == :failed and tag_file.add_wash failed _
     }
   }
-}
-
-fn give_up(name: Str, reason: Str) -> Outcome {
-  message.print_about(name, reason)
-  :failed
 }
 
 // A name is printed with the bytes that were typed, even if they aren't UTF-8.

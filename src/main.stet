@@ -140,14 +140,14 @@ fn run(command: Command) -> u8 {
     last load.wash returned exit_code and succeeds and result == exit_code or day_to_record failed _
   }
 
-  claim before load.wash(files, day, is_resumed, limit, is_quiet) {
+  claim before load.wash(files, given) {
     command is :wash(options)
       and identical(files, options.files[..])
       and last day_to_record(options.date) returned chosen
-      and day == chosen
-      and is_resumed == options.resume
-      and limit == options.limit
-      and is_quiet == options.quiet
+      and given.day == chosen
+      and given.limit == options.limit
+      and given.is_resumed == options.resume
+      and given.is_quiet == options.quiet
       and load.wash never called
   }
 
@@ -171,10 +171,12 @@ fn run(command: Command) -> u8 {
       locked = tag_file.lock(file.path(), message.on_one_line(file.text()))
       show(tag_file.add_wash(locked, day, :update))
     }
-    :wash(options) => {
-      day = day_to_record(options.date)
-      return load.wash(options.files, day, options.resume, options.limit, options.quiet)
-    }
+    :wash(options) => return load.wash(options.files, load.Options {
+      day: day_to_record(options.date),
+      limit: options.limit,
+      is_resumed: options.resume,
+      is_quiet: options.quiet,
+    })
   }
 
   0

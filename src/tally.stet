@@ -55,13 +55,25 @@ pub fn Tally.add(edit self, outcome: Outcome) {
   }
 }
 
-// Marks the file's item to retire if the file's count is at or above the limit. Returns false if it
-// isn't, or if the item has been marked already.
+// Marks the file's item to retire, and returns true, if the file is the item's first at or above
+// the limit.
 pub fn Tally.mark(edit self, outcome: Outcome) -> Bool {
-  outcome is :washed(item, washes) | :already_washed(item, washes) | :repeat(item, washes, _)
-    and @limit is some(most)
-    and washes >= most
-    and @to_retire.add(item)
+  item = @item_at_limit(outcome) else return false
+  if @to_retire.has(item) { return false }
+
+  @to_retire.add(item)
+  true
+}
+
+// Returns the file's item, if the file has a count that's at or above the limit.
+fn Tally.item_at_limit(self, outcome: Outcome) -> u64? {
+  most = try @limit
+  match outcome {
+    :washed(item, washes) | :already_washed(item, washes) | :repeat(item, washes, _) => {
+      if washes >= most { item } else { none }
+    }
+    :failed | :interrupted(_) => none
+  }
 }
 
 pub fn Tally.total(self) -> Text {
