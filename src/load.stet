@@ -1,4 +1,4 @@
-// Washes a load of tags, one file at a time.
+// Washes a load of tags, one file at a time. load_rules.stet spells out the rules in its claims.
 must only panic explicitly
 
 import cli
@@ -10,6 +10,8 @@ import ./tag_file
 import ./tally { Limit, Outcome, Tally }
 import ./update
 import ./warning { Occasion }
+
+part load_rules
 
 pub data Options {
   day: u16,
@@ -32,115 +34,33 @@ pub fn wash(files: [cli.File], options: Options) -> u8 {
 
   claim never uses files except [wash_file]
 
-  // No wash is begun for an item that has had one, or may have.
-  claim before tag_file.add_wash(locked, _, _) {
-    (every tag_file.add_wash(earlier, _, _) returned _ {
-      tag.item(earlier.image) != tag.item(locked.image)
-    })
-      and every tag_file.add_wash(earlier, _, _) failed failure {
-        if failure is tag_file.Interrupted(_) { tag.item(earlier.image) != tag.item(locked.image) }
-      }
-  }
+  // No wash is begun for a repeat, or for a tag that `--resume` can tell has had one.
+  claim before tag_file.add_wash(locked, _, _) { has_had_no_wash(tag.item(locked.image)) }
+  claim before tag_file.add_wash(locked, _, _) { respects_resume(locked.image, options) }
 
-  // Nor for one that was found to be washed already.
-  claim before tag_file.add_wash(locked, _, _) {
-    every wash_file returned outcome {
-      if outcome is :already_washed(item, _) { item != tag.item(locked.image) }
-    }
-  }
-
-  // A resumed load never washes a tag that has an intact record of a wash on its day. Only record A
-  // with sequence 0 could be anything but a wash.
-  claim before tag_file.add_wash(locked, _, _) {
-    every slot: tag.Slot {
-      if options.is_resumed
-          and tag.reading(locked.image, slot) is :intact(held)
-          and held.day == options.day {
-        slot == :a and held.sequence == 0
-      }
-    }
-  }
-
-  // A file that has to be acted on is never hidden, nor is any file of a load that isn't quiet.
-  claim after wash_file(_, name) returned outcome {
-    if not options.is_quiet or is_urgent(outcome, options.limit) { has_line(name, outcome) }
-  }
-
-  // Each line is of the file that has just had its turn.
-  claim before tally.line(_, outcome, _) { last wash_file returned latest and latest == outcome }
-
-  // A quiet load has a line for no other, unless that line marks its item to retire.
+  // The lines that are due are printed, and no others.
+  claim has_every_due_line(options.is_quiet)
   claim before tally.line(_, outcome, is_marked) {
-    not options.is_quiet or is_marked or outcome is :failed | :interrupted(_)
+    is_due_line(outcome, is_marked, options.is_quiet)
   }
 
-  // An item is marked if any of its files is at or above the limit.
-  claim every item: u64 {
-    not (any wash_file returned outcome { worn_out_item(outcome, options.limit) == item })
-      or has_mark(item, options.limit)
-  }
-
-  // It's only marked on the line of such a file, and only once.
+  // Each worn-out item is marked to retire, once, and no other item is.
+  claim has_every_due_mark(options.limit)
   claim before tally.line(_, outcome, is_marked) {
-    if is_marked {
-      worn_out_item(outcome, options.limit) is some(item)
-        and every tally.line(_, earlier, was_marked) returned _ {
-          if was_marked { worn_out_item(earlier, options.limit) != item }
-        }
-    }
+    if is_marked { is_due_mark(outcome, options.limit) }
   }
 
-  claim result
-    == if wash_file returned :interrupted(_) {
-      3
-    } else if wash_file returned :failed {
-      1
-    } else if io.write_stdout failed _ {
-      4
-    } else {
-      0
-    }
+  claim result == due_exit_code()
 
   var counts = Tally { limit: options.limit }
   var first_names = Map<u64, Text>()
   var lost: io.Error? = none
   for done, file in files {
-    invariant wash_file.calls.size == done
-    invariant every tag_file.add_wash(earlier, _, _) returned _ {
-      first_names.has(tag.item(earlier.image))
-    }
-
-    invariant every tag_file.add_wash(earlier, _, _) failed failure {
-      if failure is tag_file.Interrupted(_) { first_names.has(tag.item(earlier.image)) }
-    }
-
-    invariant every wash_file returned past {
-      if past is :already_washed(item, _) { first_names.has(item) }
-    }
-
-    invariant after wash_file(_, past_name) returned past {
-      if not options.is_quiet or is_urgent(past, options.limit) { has_line(past_name, past) }
-    }
-
-    invariant counts.limit == options.limit
-    invariant every item in counts.to_retire {
-      first_names.has(item) and has_mark(item, options.limit)
-    }
-
-    invariant every tally.line(_, past, was_marked) returned _ {
-      if was_marked and worn_out_item(past, options.limit) is some(item) {
-        counts.to_retire.has(item)
-      }
-    }
-
-    invariant every wash_file returned past {
-      if worn_out_item(past, options.limit) is some(item) { counts.to_retire.has(item) }
-    }
-
-    invariant counts.interrupted >= 0 and counts.failed >= 0
-    invariant (counts.interrupted > 0) == (wash_file returned :interrupted(_))
-    invariant (counts.failed > 0) == (wash_file returned :failed)
-    invariant (lost is not none) == (io.write_stdout failed _)
+    invariant wash_file.calls.size == done and counts.limit == options.limit
+    invariant tracks_washes(first_names)
+    invariant has_every_due_line(options.is_quiet)
+    invariant has_every_due_mark(options.limit) and tracks_marks(counts, first_names)
+    invariant tracks_failures(counts, lost is not none)
 
     name = message.on_one_line(file.text())
     outcome = wash_file(file.path(), name, options, first_names)
@@ -161,43 +81,6 @@ pub fn wash(files: [cli.File], options: Options) -> u8 {
   }
 
   counts.exit_code(lost is not none)
-}
-
-// The file failed or was interrupted, or its item is to retire whatever the other files hold.
-spec fn is_urgent(outcome: Outcome, limit: Limit?) -> Bool {
-  match outcome {
-    :failed | :interrupted(_) => true
-    :washed(_, washes) | :already_washed(_, washes) => limit is some(most) and most <= washes
-    :repeat(_, _, _) => false
-  }
-}
-
-// This file's line has been sent to standard output, though it may have been lost there.
-spec fn has_line(name: Str, outcome: Outcome) -> Bool {
-  any tally.line(named, shown, _) returned line {
-    named == name and shown == outcome and print_line(line) called
-  }
-}
-
-// The file's item, if the file is washed, already washed or a repeat, and has reached the limit.
-spec fn worn_out_item(outcome: Outcome, limit: Limit?) -> u64? {
-  match outcome {
-    :washed(item, washes) | :already_washed(item, washes) | :repeat(item, washes, _) => if limit
-          is some(most)
-        and most <= washes {
-      item
-    } else {
-      none
-    }
-    :failed | :interrupted(_) => none
-  }
-}
-
-// A line that marks this item to retire has been sent to standard output.
-spec fn has_mark(item: u64, limit: Limit?) -> Bool {
-  any tally.line(_, shown, is_marked) returned line {
-    is_marked and worn_out_item(shown, limit) == item and print_line(line) called
-  }
 }
 
 // `first_names` has the items that have had their turn, each with its file's name. The file's lock
@@ -293,36 +176,6 @@ fn outcome_without_wash(image: Image, options: Options, first_names: Map<u64, Te
     :already_washed(item, washes)
   } else {
     none
-  }
-}
-
-// The outcome is README.md's for a file that held this image, given how any wash of it went.
-spec fn follows_rules(
-  outcome: Outcome,
-  image: Image,
-  options: Options,
-  first_names: Map<u64, Text>,
-) -> Bool {
-  item = tag.item(image)
-  match tag.trusted(image) {
-    none => outcome == :failed
-    some(found) => if first_names.get(item) is some(earlier) {
-      outcome is :repeat(repeated, washes, named)
-        and repeated == item
-        and washes == found.record.washes
-        and named == earlier
-    } else if options.is_resumed and tag.is_washed_on(image, options.day) {
-      outcome == :already_washed(item, found.record.washes)
-    } else if last tag_file.add_wash returned later {
-      outcome is :washed(washed, washes)
-        and washed == item
-        and washes == found.record.washes + 1
-        and update.adds_one_wash(image, later, options.day)
-    } else if tag_file.add_wash failed tag_file.Interrupted(_) {
-      outcome == :interrupted(item)
-    } else {
-      outcome == :failed and tag_file.add_wash failed _
-    }
   }
 }
 
