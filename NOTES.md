@@ -55,8 +55,8 @@ In these rules, an update is also each wash in a load, with or without `--quiet`
   terminal or a full pipe is.
 
 ### Printing
-- In a load's lines and any notice of a long wait, a line break in a file's name is printed as `\x0a`
-  or `\x0d`, so that each file keeps to one line. On standard error, bytes that aren't UTF-8 are
-  escaped too, and so are control characters other than tabs and color codes.
+- A load, and any notice of a long wait, prints a line break in a file's name as `\x0a` or `\x0d`, so
+  that each file keeps to one line. On standard error they also escape bytes that aren't UTF-8, and
+  control characters other than tabs and color codes.
 - A load that has lost a line of output still tries to print the rest. It says so once, at the end, on
   standard error, whatever its exit code. A line that `--quiet` leaves out doesn't count as lost.
