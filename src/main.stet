@@ -96,6 +96,12 @@ fn day_to_record(given: Date?) -> u16 {
 }
 
 fn show(image: Image) {
+  // Saying this here makes the proof of main's claims much quicker.
+  claim fails == (io.write_stdout failed _)
+  claim if succeeds {
+    io.printed() is some(text) and report.is_report_of(text, image)
+  }
+
   io.write_stdout(report.format_tag(image)) catch cause { fail OutputLost { cause } }
 }
 
